@@ -1,0 +1,16 @@
+# Notes
+
+## Open questions about the spec
+- **May the search change base pay?** The spec names only thresholds and rates, so base pay stays as given.
+- **May the best plan drive a type away?** Yes, if that raises profit. Leaving costs the company only that type's sales, and the report names who leaves.
+- **What is coasting?** Staying, with less than 25% of full effort. A scenario can set another line.
+- **Does a tier's rate apply to all sales, or only to those above its threshold?** Only to those above it. Otherwise a tier with a lower rate would cut pay.
+- **What if the starting plan has more tiers than allowed?** It's refused, and not trimmed to fit.
+
+## Rules that must always hold
+1. Selling more never lowers anyone's pay.
+2. A plan's thresholds are strictly increasing whole amounts.
+3. No plan that's reported has more tiers than I allowed.
+4. A type leaves exactly when its best outcome is worse than its outside offer, and then it brings in no sales.
+5. The effort that's reported for a type is the one that it would prefer, even when the plan tempts it to two very different efforts.
+6. The search never hands me a plan that earns less than the one I gave it.
