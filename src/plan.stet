@@ -4,6 +4,7 @@ import json { Json }
 // A whole amount of money. Up to this size, a float still holds an amount to well under a cent.
 pub const max_amount = 1_000_000_000_000
 pub type Amount = Int where 0 <= it <= max_amount
+pub type PositiveAmount = Int where 1 <= it <= max_amount
 
 // One person's sales. Good luck can take them past any amount that a scenario names.
 pub type Sold = Int where 0 <= it <= 100 * max_amount

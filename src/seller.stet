@@ -1,11 +1,10 @@
 // A type of salesperson, and the effort that it prefers under a plan.
 import json { Json }
 import ./outcomes { Curve, Sales }
-import ./plan { Amount, Percent, max_amount }
+import ./plan { Amount, Percent, PositiveAmount }
 
 pub type Name = Text where not it.is_blank(), "can't be blank"
 pub type Headcount = Int where it >= 1
-pub type PositiveAmount = Int where 1 <= it <= max_amount
 pub type Steepness = F64 where 1.0 <= it and it.is_finite(), "must be 1 or more"
 
 pub data Seller {
