@@ -1,5 +1,7 @@
 // Builds realistic inputs from small generated values, for other modules' tests.
 import ./plan { Hundredths, Percent, Plan, Tier }
+import ./rules { Rules }
+import ./scenario { Scenario, Sellers }
 import ./seller { Seller }
 
 type Gap = Int where 1 <= it <= 400
@@ -62,4 +64,8 @@ pub fn seller_from(sample: SellerSample) -> Seller {
     risk_tolerance: sample.tolerance.map(thousands => (thousands + 1) * 1000),
     outside_offer: sample.offer * 1000,
   }
+}
+
+pub fn scenario_with(take sellers: Sellers) -> Scenario {
+  Scenario { margin: 25, rules: Rules { max_tiers: 5 }, plan: Plan { base_pay: 30_000 }, sellers }
 }

@@ -1,0 +1,65 @@
+// How the whole team would respond to a plan, and what the company would earn.
+import ./outcomes { Curve }
+import ./plan { Percent, Plan }
+import ./scenario { Scenario }
+import ./seller { Seller }
+
+pub type Verdict = works | coasts | leaves
+
+// What one person of a type does. Sales and pay are means.
+pub data Response {
+  verdict: Verdict,
+  best_worth: F64,  // What staying is worth at the best effort, even if the type leaves.
+  effort: F64,
+  sales: F64,
+  pay: F64,
+}
+
+fn respond(seller: Seller, curve: Curve, coasting_below: Percent) -> Response {
+  claim identical(result.best_worth, seller.best_choice(curve).worth().round_to(2))
+  claim (result.verdict is :leaves) == (result.best_worth < F64(seller.outside_offer))
+  claim if result.verdict is :leaves { result.sales == 0.0 and result.pay == 0.0 }
+
+  best = seller.best_choice(curve)
+
+  // This is in cents, so that a rounding error can't lose someone whose offer is exactly matched.
+  best_worth = best.worth().round_to(2)
+  if best_worth < F64(seller.outside_offer) {
+    return Response { verdict: :leaves, best_worth, effort: 0.0, sales: 0.0, pay: 0.0 }
+  }
+
+  sales = seller.sales(best.effort)
+  Response {
+    verdict: if best.effort < coasting_below.fraction() { :coasts } else { :works },
+    best_worth,
+    effort: best.effort,
+    sales: sales.mean(),
+    pay: curve.mean_pay(sales),
+  }
+}
+
+// There's a response for each of the scenario's types, in order. The amounts are the team's means.
+pub data Forecast { responses: List<Response>, sales: F64, pay: F64, profit: F64 }
+
+pub fn forecast(scenario: Scenario, plan: Plan) -> Forecast {
+  claim result.responses.size == scenario.sellers.size
+  claim every i, response in result.responses {
+    (response.verdict is :leaves) == (response.best_worth < F64(scenario.sellers[i].outside_offer))
+  }
+
+  claim every response in result.responses {
+    if response.verdict is :leaves { response.sales == 0.0 and response.pay == 0.0 }
+  }
+
+  curve = Curve.of(plan)
+  responses = scenario.sellers.map(seller => respond(seller, curve, scenario.coasting_below))
+
+  var sales = 0.0, pay = 0.0
+  for i, response in responses {
+    people = F64(scenario.sellers[i].headcount)
+    sales += people * response.sales
+    pay += people * response.pay
+  }
+
+  Forecast { responses, sales, pay, profit: sales * scenario.margin.fraction() - pay }
+}
