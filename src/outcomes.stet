@@ -9,6 +9,15 @@ pub data Sales { median: F64, deviation: F64 }
 
 pub fn Sales.mean(self) -> F64 { @mean_above(0.0) }
 
+// `amount` mustn't be negative.
+pub fn Sales.chance_at_most(self, amount: F64) -> F64 {
+  if @deviation == 0.0 {
+    return if @median <= amount { 1.0 } else { 0.0 }
+  }
+
+  upper_tail((@median - amount) / @deviation)
+}
+
 // The mean of the part of sales that's above `threshold`, which mustn't be negative.
 fn Sales.mean_above(self, threshold: F64) -> F64 {
   if @deviation == 0.0 { return max(@median - threshold, 0.0) }

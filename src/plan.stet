@@ -7,7 +7,8 @@ pub type Amount = Int where 0 <= it <= max_amount
 pub type PositiveAmount = Int where 1 <= it <= max_amount
 
 // One person's sales. Good luck can take them past any amount that a scenario names.
-pub type Sold = Int where 0 <= it <= 100 * max_amount
+pub const max_sold = 100 * max_amount
+pub type Sold = Int where 0 <= it <= max_sold
 
 pub type Hundredths = Decimal(2)
 pub type Percent = Hundredths where 0 <= it <= 100

@@ -26,7 +26,7 @@ test "a plan with no tiers pays its base" { expect Plan { base_pay: 7 }.pay(500)
 
 test "the largest pay is exact" {
   plan = Plan { base_pay: max_amount, tiers: [Tier { threshold: 1, rate: 100 }] }
-  expect plan.pay(100 * max_amount) == Pay(101 * max_amount - 1)
+  expect plan.pay(max_sold) == Pay(max_amount + max_sold - 1)
 }
 
 test "a plan is refused unless its thresholds are whole and rising, and its rates are 0 to 100" {
