@@ -1,0 +1,70 @@
+// Lays out a plan's summary for a person to read.
+import printf
+import unicode
+import ./forecast { Verdict }
+import ./plan { Plan }
+import ./spread { Spread }
+import ./summary { Summary, TypeSummary }
+
+pub fn describe(title: Str, summary: Summary) -> Text {
+  sections: List<Text> = [
+    "{title}, with base pay of {summary.plan.base_pay.with_commas()}\n",
+    tiers_table(summary.plan),
+    types_table(summary.types),
+    totals_table(summary),
+  ]
+  sections.join("\n")
+}
+
+fn tiers_table(plan: Plan) -> Text {
+  if plan.tiers.is_empty() { return "No commission\n" }
+  var rows: List<List<Text>> = [["Sales above", "Rate"]]
+  for tier in plan.tiers { rows.push([tier.threshold.with_commas(), "{tier.rate}%"]) }
+  unicode.format_table(rows, [:right, :right])
+}
+
+fn types_table(types: [TypeSummary]) -> Text {
+  var rows: List<List<Text>> = [
+    ["Type", "Verdict", "People", "Effort", "Sales", "Pay", "Pay p10", "Pay p90", "Over offer"],
+  ]
+  for each_type in types { rows.push(type_row(each_type)) }
+  unicode.format_table(rows, [:left, :left, :right, :right, :right, :right, :right, :right, :right])
+}
+
+fn type_row(of: TypeSummary) -> List<Text> {
+  var row: List<Text> = [of.name, of.verdict.name, of.headcount.with_commas()]
+  if of.pay_spread is some(spread) {
+    row.push("{of.effort_percent.to_fixed(1)}%")
+    row.extend([of.mean_sales, of.mean_pay, F64(spread.p10), F64(spread.p90)].map(money))
+  } else {
+    row.grow_by(5, "-")
+  }
+
+  // Rounding down means that this is negative for just the types that leave.
+  row.push(money((of.best_worth - F64(of.outside_offer)).floor()))
+  row
+}
+
+fn totals_table(summary: Summary) -> Text {
+  rows: List<List<Text>> = [
+    ["Sales", money(summary.sales)],
+    ["Pay", money(summary.pay)],
+    ["Profit", money(summary.profit)],
+  ]
+  unicode.format_table(rows, [:left, :right])
+    + "\nSpread of pay: {spread_text(summary.pay_spread)}\n"
+    + "Would coast: {names_with(summary.types, :coasts)}\n"
+    + "Would quit: {names_with(summary.types, :leaves)}\n"
+}
+
+fn spread_text(spread: Spread?) -> Text {
+  pay = spread else return "nobody stays"
+  "p10 {money(F64(pay.p10))}, median {money(F64(pay.median))}, p90 {money(F64(pay.p90))}"
+}
+
+fn names_with(types: [TypeSummary], verdict: Verdict) -> Text {
+  names = types.filter(each_type => each_type.verdict == verdict).map(each_type => each_type.name)
+  if names.is_empty() { "nobody" } else { printf.replace_control_chars(names.join(", ")) }
+}
+
+fn money(amount: F64) -> Text { amount.round_to(0).to_fixed(0).with_commas() }
