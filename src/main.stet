@@ -1,6 +1,7 @@
 // The command line. Only this module reads or prints.
 import cli
 import io
+import json
 import system
 import ./report
 import ./scenario { Invalid, Scenario, parse }
@@ -8,7 +9,10 @@ import ./summary { summarize }
 
 // Tests a commission plan on made-up types of salesperson. SCENARIO is a JSON file, or - for
 // standard input.
-data Options { command: Command }
+data Options {
+  json: Bool,  // print JSON instead of tables
+  command: Command,
+}
 
 type Command =
   | evaluate(scenario: cli.FileOrDash)  // report how the team would respond to the scenario's plan
@@ -19,12 +23,13 @@ fn read_scenario(path: Path?) -> Scenario { parse(io.reader_or_stdin(path).read_
 
 fn run(options: Options) -> Text {
   match options.command {
-    :evaluate(file) => evaluate(read_scenario(file.path()))
+    :evaluate(file) => evaluate(read_scenario(file.path()), options.json)
   }
 }
 
-fn evaluate(scenario: Scenario) -> Text {
-  report.describe("Plan", summarize(scenario, scenario.plan))
+fn evaluate(scenario: Scenario, as_json: Bool) -> Text {
+  summary = summarize(scenario, scenario.plan)
+  if as_json { json.pretty(json.encode(summary)) + "\n" } else { report.describe("Plan", summary) }
 }
 
 fn main() -> u8 {

@@ -1,4 +1,5 @@
 // All that's reported about one plan, with amounts rounded to cents.
+import json { Json }
 import ./forecast { Response, Verdict, forecast }
 import ./plan { Plan }
 import ./scenario { Scenario }
@@ -26,6 +27,8 @@ pub data Summary {
   pay_spread: Spread?,  // Among those who stay.
   types: List<TypeSummary>,
 }
+
+pub Summary is Json
 
 pub fn summarize(scenario: Scenario, plan: Plan) -> Summary {
   team = forecast(scenario, plan)
