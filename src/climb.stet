@@ -1,0 +1,73 @@
+// Improves a plan by changing one thing at a time.
+import ./forecast { forecast }
+import ./plan { Plan }
+import ./rules { Sketch, sketch_of }
+import ./scenario { Scenario }
+
+pub data Candidate { plan: Plan, profit: F64 }
+
+pub fn assess(scenario: Scenario, sketches: [Sketch]) -> Candidate {
+  plan = scenario.rules.fit(scenario.plan.base_pay, sketches)
+  Candidate { plan, profit: forecast(scenario, plan).profit }
+}
+
+// Sales that nobody is likely to pass: four deviations of luck above full effort.
+pub fn sales_ceiling(scenario: Scenario) -> F64 {
+  var ceiling = 0.0
+  for seller in scenario.sellers {
+    sales = seller.sales(1.0)
+    ceiling = max(ceiling, sales.median + 4.0 * sales.deviation)
+  }
+
+  ceiling
+}
+
+// Moves to the best neighbor until none gains more than a cent and a millionth of the profit.
+pub fn climb(scenario: Scenario, take start: Candidate) -> Candidate {
+  var current = start
+  loop {
+    nearby = neighbors(scenario, current.plan).map(sketches => assess(scenario, sketches))
+    best = nearby.max_by(candidate => candidate.profit) else return current
+    if best.profit <= current.profit + max(0.01, 1e-6 * current.profit.abs()) { return current }
+    current = best
+  }
+}
+
+// The plans that lack one tier, or have one threshold or rate moved by 1, 2, 4 or more steps.
+fn neighbors(scenario: Scenario, plan: Plan) -> List<List<Sketch>> {
+  rules = scenario.rules
+  threshold_moves = moves(F64(rules.threshold_step), sales_ceiling(scenario))
+  rate_moves = moves(F64(rules.rate_step), F64(rules.max_rate))
+  tiers = sketch_of(plan)
+
+  var found = List<List<Sketch>>()
+  for i, tier in tiers {
+    found.push(replaced(tiers, i, []))
+    for move in threshold_moves {
+      found.push(replaced(tiers, i, [Sketch { ..tier, threshold: tier.threshold + move }]))
+    }
+
+    for move in rate_moves {
+      found.push(replaced(tiers, i, [Sketch { ..tier, rate: tier.rate + move }]))
+    }
+  }
+
+  found
+}
+
+fn moves(step: F64, limit: F64) -> List<F64> {
+  var found = List<F64>(), distance = step
+  while distance <= limit {
+    found.extend([-distance, distance])
+    distance *= 2.0
+  }
+
+  found
+}
+
+fn replaced(tiers: [Sketch], index: Int, replacement: [Sketch]) -> List<Sketch> {
+  var result = copy tiers[..index]
+  result.extend(replacement)
+  result.extend(tiers[index + 1..])
+  result
+}
