@@ -1,11 +1,12 @@
 // The command line. Only this module reads or prints.
 import cli
 import io
-import json
+import json { Json }
 import system
 import ./report
 import ./scenario { Invalid, Scenario, parse }
-import ./summary { summarize }
+import ./search { best_plan }
+import ./summary { Comparison, summarize }
 
 // Tests a commission plan on made-up types of salesperson. SCENARIO is a JSON file, or - for
 // standard input.
@@ -16,6 +17,7 @@ data Options {
 
 type Command =
   | evaluate(scenario: cli.FileOrDash)  // report how the team would respond to the scenario's plan
+  | search(scenario: cli.FileOrDash)    // look for more profitable tiers, and report on both plans
 
 Options is cli.Cli { command as "COMMAND" }
 
@@ -24,13 +26,27 @@ fn read_scenario(path: Path?) -> Scenario { parse(io.reader_or_stdin(path).read_
 fn run(options: Options) -> Text {
   match options.command {
     :evaluate(file) => evaluate(read_scenario(file.path()), options.json)
+    :search(file) => search(read_scenario(file.path()), options.json)
   }
 }
 
 fn evaluate(scenario: Scenario, as_json: Bool) -> Text {
   summary = summarize(scenario, scenario.plan)
-  if as_json { json.pretty(json.encode(summary)) + "\n" } else { report.describe("Plan", summary) }
+  if as_json { json_text(summary) } else { report.describe("Plan", summary) }
 }
+
+fn search(scenario: Scenario, as_json: Bool) -> Text {
+  proved require scenario.rules.allows(scenario.plan)
+
+  plans = Comparison {
+    starting: summarize(scenario, scenario.plan),
+    best: summarize(scenario, best_plan(scenario)),
+  }
+
+  if as_json { json_text(plans) } else { report.compare(plans) }
+}
+
+fn json_text<T: Json>(value: T) -> Text { json.pretty(json.encode(value)) + "\n" }
 
 fn main() -> u8 {
   options = cli.read<Options>("commission") catch e { return cli.report(e) }

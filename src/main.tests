@@ -1,5 +1,7 @@
 // These tests run the real main on a simulated machine.
+import json
 import server/scenarios { CommandResult, run_command }
+import ./plan { Plan }
 
 const team: Str = embed "../examples/team.json"
 const team_evaluated: Str = embed "../examples/team.evaluate.txt"
@@ -51,5 +53,35 @@ test "a bad scenario exits with 1, and a missing file or command with 2" with sc
     expect run_command("evaluate x")
       == CommandResult { exit_code: 2, stderr: "commission: \"x\": no such file or folder\n" }
     expect run_command("").exit_code == 2
+  })
+}
+
+test "search reports a better plan, which evaluate then agrees with" with scenarios {
+  small = team.replace(`"max_tiers": 3`, `"max_tiers": 1`)
+  with_tool(() => {
+    output = run_command("search - --json", input: small).stdout
+    plans = json.parse(output)
+    expect plans.at("best").at("profit").float() > plans.at("starting").at("profit").float()
+
+    best = plans.at("best").at("plan").decode<Plan>()
+    adopted = small.replace(`[{"threshold": 0, "rate_percent": 5}]`, json.encode(best.tiers))
+    evaluated = json.parse(run_command("evaluate - --json", input: adopted).stdout)
+    expect evaluated.at("profit").float() == plans.at("best").at("profit").float()
+
+    text = run_command("search -", input: small).stdout
+    expect text.starts_with(team_evaluated.replace("Plan,", "Starting plan,"))
+    expect text.contains(
+      run_command("evaluate -", input: adopted).stdout.replace("Plan,", "Best plan found,")
+    )
+  })
+}
+
+test "search says so when it can't improve the plan" with scenarios {
+  no_tiers = team
+    .replace(`{"threshold": 0, "rate_percent": 5}`, "")
+    .replace(`"max_tiers": 3`, `"max_tiers": 0`)
+  with_tool(() => {
+    expect run_command("search -", input: no_tiers).stdout
+      .ends_with("\nNo better plan was found.\n")
   })
 }

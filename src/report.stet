@@ -4,7 +4,15 @@ import unicode
 import ./forecast { Verdict }
 import ./plan { Plan }
 import ./spread { Spread }
-import ./summary { Summary, TypeSummary }
+import ./summary { Comparison, Summary, TypeSummary }
+
+pub fn compare(plans: Comparison) -> Text {
+  starting = describe("Starting plan", plans.starting)
+  if plans.best.plan == plans.starting.plan { return "{starting}\nNo better plan was found.\n" }
+
+  best = describe("Best plan found", plans.best)
+  "{starting}\n\n{best}\nProfit rises by {money(plans.best.profit - plans.starting.profit)}.\n"
+}
 
 pub fn describe(title: Str, summary: Summary) -> Text {
   sections: List<Text> = [

@@ -28,7 +28,10 @@ pub data Summary {
   types: List<TypeSummary>,
 }
 
+pub data Comparison { starting: Summary, best: Summary }
+
 pub Summary is Json
+pub Comparison is Json
 
 pub fn summarize(scenario: Scenario, plan: Plan) -> Summary {
   team = forecast(scenario, plan)
