@@ -5,7 +5,7 @@ import json { Json }
 import system
 import ./report
 import ./scenario { Invalid, Scenario, parse }
-import ./search { best_plan }
+import ./search { Tuning, best_plan }
 import ./summary { Comparison, summarize }
 
 // Tests a commission plan on made-up types of salesperson. SCENARIO is a JSON file, or - for
@@ -17,7 +17,8 @@ data Options {
 
 type Command =
   | evaluate(scenario: cli.FileOrDash)  // report how the team would respond to the scenario's plan
-  | search(scenario: cli.FileOrDash)    // look for more profitable tiers, and report on both plans
+  // look for more profitable tiers, and report on both plans
+  | search(scenario: cli.FileOrDash, Tuning)
 
 Options is cli.Cli { command as "COMMAND" }
 
@@ -26,7 +27,7 @@ fn read_scenario(path: Path?) -> Scenario { parse(io.reader_or_stdin(path).read_
 fn run(options: Options) -> Text {
   match options.command {
     :evaluate(file) => evaluate(read_scenario(file.path()), options.json)
-    :search(file) => search(read_scenario(file.path()), options.json)
+    :search(file, tuning) => search(read_scenario(file.path()), tuning, options.json)
   }
 }
 
@@ -35,12 +36,12 @@ fn evaluate(scenario: Scenario, as_json: Bool) -> Text {
   if as_json { json_text(summary) } else { report.describe("Plan", summary) }
 }
 
-fn search(scenario: Scenario, as_json: Bool) -> Text {
+fn search(scenario: Scenario, tuning: Tuning, as_json: Bool) -> Text {
   proved require scenario.rules.allows(scenario.plan)
 
   plans = Comparison {
     starting: summarize(scenario, scenario.plan),
-    best: summarize(scenario, best_plan(scenario)),
+    best: summarize(scenario, best_plan(scenario, tuning)),
   }
 
   if as_json { json_text(plans) } else { report.compare(plans) }

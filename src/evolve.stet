@@ -1,0 +1,89 @@
+// Looks widely for a plan with a given number of tiers, by differential evolution.
+//
+// Profit has cliffs where a type quits or gives up on an accelerator, and the best plans usually
+// run along one. Moving a single threshold or rate falls off it, but the differences between good
+// plans point along it.
+import random { Rng }
+import ./climb { Candidate, assess }
+import ./rules { Sketch }
+import ./scenario { Scenario }
+
+data Member { sketches: List<Sketch>, candidate: Candidate }
+
+const population_size = 40
+const generations_per_tier = 150
+const crossover_chance = 0.9
+
+// A quarter of the population starts from the `known` tiers, of which there can't be more than
+// `tier_count`.
+pub fn evolve(scenario: Scenario, tier_count: Int, known: [Sketch], edit rng: Rng) -> Candidate {
+  var population = List<Member>()
+  for i in 0..population_size {
+    var sketches = if i % 4 == 0 { copy known } else { List<Sketch>() }
+    while sketches.size < tier_count { sketches.push(random_sketch(scenario, edit rng)) }
+    population.push(member(scenario, sketches))
+  }
+
+  for _ in 0..generations_per_tier * tier_count {
+    population.sort_by(each_member => -each_member.candidate.profit)
+    if has_converged(population) { break }
+    for i in 0..population_size {
+      child = member(scenario, offspring(scenario, population, i, edit rng))
+      if child.candidate.profit >= population[i].candidate.profit { population[i] = child }
+    }
+  }
+
+  best = population.max_by(each_member => each_member.candidate.profit) else panic("it has members")
+  best.candidate
+}
+
+// Sorting the tiers means that the same position plays a similar part in every member.
+fn member(scenario: Scenario, sketches: [Sketch]) -> Member {
+  Member {
+    sketches: sketches.sorted_by(sketch => sketch.threshold),
+    candidate: assess(scenario, sketches),
+  }
+}
+
+// Whether the better half of a sorted population is within 0.001% of the best.
+fn has_converged(population: [Member]) -> Bool {
+  best = population[0].candidate.profit
+  best - population[population_size / 2].candidate.profit <= 1e-5 * best.abs()
+}
+
+// Types may sell very different amounts, so a threshold is drawn from the range of one of them.
+// Low rates are likelier, since most good ones are below the margin. Offspring can go higher.
+fn random_sketch(scenario: Scenario, edit rng: Rng) -> Sketch {
+  sales = scenario.sellers[rng.below(scenario.sellers.size)].sales(1.0)
+  top_rate = min(F64(scenario.rules.max_rate), 2.0 * F64(scenario.margin))
+  Sketch {
+    threshold: rng.float() * (sales.median + 2.0 * sales.deviation),
+    rate: rng.float().powi(2) * top_rate,
+  }
+}
+
+// Moves a member toward one of the best quarter, and by the difference between two others.
+fn offspring(scenario: Scenario, population: [Member], index: Int, edit rng: Rng) -> List<Sketch> {
+  leader = population[rng.below(population_size / 4)].sketches
+  first = population[rng.below(population_size)].sketches
+  second = population[rng.below(population_size)].sketches
+  weight = 0.4 + 0.6 * rng.float()
+
+  var child = copy population[index].sketches
+  for i, edit tier in child {
+    if not rng.chance(crossover_chance) { continue }
+    threshold = leader[i].threshold - tier.threshold + first[i].threshold - second[i].threshold
+    rate = leader[i].rate - tier.rate + first[i].rate - second[i].rate
+    tier.threshold = moved(tier.threshold, weight * threshold, F64.infinity())
+    tier.rate = moved(tier.rate, weight * rate, F64(scenario.rules.max_rate))
+  }
+
+  child
+}
+
+// A move that would pass 0 or the limit goes halfway there, so that members don't pile up on it.
+fn moved(value: F64, change: F64, limit: F64) -> F64 {
+  if value + change < 0.0 { return value / 2.0 }
+  if value + change > limit { return (value + limit) / 2.0 }
+  value + change
+}

@@ -1,0 +1,82 @@
+import ./plan { Hundredths, Tier }
+import ./rules { Rules }
+import ./samples { SellerSample, flat_rate, scenario_with, seller_from, textbook_seller }
+import ./seller { Seller }
+
+const quick = Tuning { tries: 2 }
+
+fn search(scenario: Scenario, tuning: Tuning = quick) -> Candidate {
+  if scenario.rules.breach(scenario.plan) is some(breach) { panic("the plan {breach.message}") }
+  plan = best_plan(scenario, tuning)
+  Candidate { plan, profit: forecast(scenario, plan).profit }
+}
+
+fn with_rules(take scenario: Scenario, rules: Rules) -> Scenario { Scenario { ..scenario, rules } }
+
+// No plan can beat this: full effort, paid just its cost and the outside offer.
+test "someone who doesn't mind risk is held to their offer at full effort" {
+  seller = Seller { ..textbook_seller(), uncertainty: 10, outside_offer: 50_000 }
+  best = search(with_rules(scenario_with([seller]), Rules { max_tiers: 1 }))
+  expect 159_990.0 <= best.profit <= 160_000.01
+}
+
+test "a type that costs more than it brings in is let go" {
+  costly = Seller { ..textbook_seller(), outside_offer: 400_000 }
+  scenario = Scenario { ..scenario_with([costly]), plan: flat_rate(50) }
+  expect forecast(scenario, scenario.plan).profit == -280_000.0
+  expect search(scenario) == Candidate { plan: Plan { base_pay: 30_000 }, profit: 0.0 }
+}
+
+test "a plan that can't be beaten is kept as it was written" {
+  tiers: List<Tier> = [Tier { threshold: 0, rate: 0 }, Tier { threshold: 5, rate: 0 }]
+  fixed = Seller { ..textbook_seller(), sales_at_full_effort: 200_000 }
+  scenario = Scenario { ..scenario_with([fixed]), plan: Plan { base_pay: 30_000, tiers } }
+  expect search(scenario).plan == scenario.plan
+}
+
+test "the search ends when more tiers stop helping, however many are allowed" {
+  scenario = with_rules(scenario_with([textbook_seller()]), Rules { max_tiers: Int.max_value() })
+  expect search(scenario).profit > 179_900.0
+}
+
+const coarse = Rules { max_tiers: 2, max_rate: 20, threshold_step: 200_000, rate_step: 4 }
+
+// Tries every plan that `coarse` allows, up to thresholds that these types can't reach.
+fn best_profit_of_all(scenario: Scenario) -> F64 {
+  var best = F64.min_value()
+  for high in 1..=12 {
+    for low in 0..high {
+      for rates in 0..36 {
+        tiers: List<Tier> = [
+          Tier { threshold: low * 200_000, rate: Hundredths(rates / 6 * 4) },
+          Tier { threshold: high * 200_000, rate: Hundredths(rates % 6 * 4) },
+        ]
+        best = max(best, forecast(scenario, Plan { base_pay: 30_000, tiers }).profit)
+      }
+    }
+  }
+
+  best
+}
+
+fn random_seller(edit rng: Rng) -> Seller {
+  seller_from(SellerSample {
+    headcount: rng.below(10),
+    idle_sales: rng.below(100),
+    added_sales: rng.between(30, 80),
+    uncertainty: rng.below(30),
+    cost: rng.between(20, 80),
+    steepness: rng.between(10, 30),
+    tolerance: rng.between(5, 60),
+    offer: rng.between(25, 60),
+  })
+}
+
+test "on a grid that's small enough to list, the search finds the best plan of all" {
+  set_time_limit(120s)
+  var rng = random.new(each(0..12))
+  team = scenario_with([random_seller(edit rng), random_seller(edit rng), random_seller(edit rng)])
+  scenario = with_rules(team, coarse)
+  best = best_profit_of_all(scenario)
+  expect search(scenario, Tuning {}).profit.is_near(best, 1e-4 * best.abs())
+}
