@@ -12,7 +12,7 @@ pub fn assess(scenario: Scenario, sketches: [Sketch]) -> Candidate {
 }
 
 // Sales that nobody is likely to pass: four deviations of luck above full effort.
-pub fn sales_ceiling(scenario: Scenario) -> F64 {
+fn sales_ceiling(scenario: Scenario) -> F64 {
   var ceiling = 0.0
   for seller in scenario.sellers {
     sales = seller.sales(1.0)
@@ -31,6 +31,12 @@ pub fn climb(scenario: Scenario, take start: Candidate) -> Candidate {
     if best.profit <= current.profit + max(0.01, 1e-6 * current.profit.abs()) { return current }
     current = best
   }
+}
+
+pub fn best_without_one_tier(scenario: Scenario, plan: Plan) -> Candidate? {
+  tiers = sketch_of(plan)
+  shorter = List.filled_by(tiers.size, i => assess(scenario, replaced(tiers, i, [])))
+  shorter.max_by(candidate => candidate.profit)
 }
 
 // The plans that lack one tier, or have one threshold or rate moved by 1, 2, 4 or more steps.

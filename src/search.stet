@@ -2,7 +2,7 @@
 import cli
 import parallel
 import random { Rng }
-import ./climb { Candidate, assess, climb }
+import ./climb { Candidate, assess, best_without_one_tier, climb }
 import ./evolve { evolve }
 import ./forecast { forecast }
 import ./plan { Plan }
@@ -42,7 +42,7 @@ fn propose(scenario: Scenario, tuning: Tuning) -> List<Sketch> {
     if misses == 2 { break }
   }
 
-  improved = climb(scenario, assess(scenario, sketch_of(scenario.plan)))
+  improved = simplify(scenario, climb(scenario, assess(scenario, sketch_of(scenario.plan))))
   sketch_of(if improved.profit > best.profit { improved.plan } else { best.plan })
 }
 
@@ -50,6 +50,16 @@ fn propose(scenario: Scenario, tuning: Tuning) -> List<Sketch> {
 // explain should earn at least 0.01% more.
 fn is_worthwhile(longer: Candidate, shorter: Candidate) -> Bool {
   longer.profit > shorter.profit + max(0.01, 1e-4 * shorter.profit.abs())
+}
+
+// Drops tiers that aren't worthwhile, such as one that nobody reaches.
+fn simplify(scenario: Scenario, take start: Candidate) -> Candidate {
+  var current = start
+  loop {
+    shorter = best_without_one_tier(scenario, current.plan) else return current
+    if is_worthwhile(current, shorter) { return current }
+    current = shorter
+  }
 }
 
 // Half of the tries build on the best plan so far, and half start afresh.
@@ -67,5 +77,6 @@ fn best_of_tries(
     climb(scenario, evolve(scenario, tier_count, known, edit stream))
   })
 
-  found.max_by(candidate => candidate.profit) else panic("there's at least one try")
+  best = found.max_by(candidate => candidate.profit) else panic("there's at least one try")
+  simplify(scenario, best)
 }

@@ -39,6 +39,23 @@ test "the search ends when more tiers stop helping, however many are allowed" {
   expect search(scenario).profit > 179_900.0
 }
 
+test "tiers that earn nothing are dropped, and one that does is kept" {
+  scenario = scenario_with([textbook_seller()])
+  sketches = [
+    Sketch { threshold: 0.0, rate: 10.0 },
+    Sketch { threshold: 2e6, rate: 70.0 },
+    Sketch { threshold: 3e6, rate: 1.0 },
+  ]
+  expect simplify(scenario, assess(scenario, sketches)).plan == flat_rate(10)
+}
+
+test "a seed always finds the same plan" {
+  var rng = random.new(5)
+  team = scenario_with([random_seller(edit rng), random_seller(edit rng)])
+  scenario = with_rules(team, Rules { max_tiers: 2 })
+  expect search(scenario) == search(scenario)
+}
+
 const coarse = Rules { max_tiers: 2, max_rate: 20, threshold_step: 200_000, rate_step: 4 }
 
 // Tries every plan that `coarse` allows, up to thresholds that these types can't reach.
