@@ -12,6 +12,9 @@ data Member { sketches: List<Sketch>, candidate: Candidate }
 
 const population_size = 40
 const generations_per_tier = 150
+
+// Longer plans mostly build on shorter ones, and gain little from more.
+const max_generations = 450
 const crossover_chance = 0.9
 
 // A quarter of the population starts from the `known` tiers, of which there can't be more than
@@ -24,7 +27,7 @@ pub fn evolve(scenario: Scenario, tier_count: Int, known: [Sketch], edit rng: Rn
     population.push(member(scenario, sketches))
   }
 
-  for _ in 0..generations_per_tier * tier_count {
+  for _ in 0..min(generations_per_tier * tier_count, max_generations) {
     population.sort_by(each_member => -each_member.candidate.profit)
     if has_converged(population) { break }
     for i in 0..population_size {
