@@ -1,0 +1,48 @@
+#!/usr/bin/env python3
+"""Runs the built program on the largest amounts, on many types, and on a fine grid of plans."""
+import json
+import os
+import subprocess
+
+LARGEST = 10 ** 12
+
+
+def run(command, rules, plan, types):
+    scenario = {"margin_percent": 25, "rules": rules, "plan": plan, "types": types}
+    return json.loads(subprocess.check_output(
+        [os.environ["PROGRAM"], command, "-", "--json"], input=json.dumps(scenario).encode()))
+
+
+def seller(name, scale, **changes):
+    return {"name": name, "sales_at_no_effort": 20 * scale, "sales_at_full_effort": 100 * scale,
+            "uncertainty_percent": 10, "full_effort_cost": 4 * scale, "outside_offer": 5 * scale,
+            **changes}
+
+
+# Someone who doesn't mind risk can be held to their offer at full effort, which earns 25 - 4 - 5.
+scale = LARGEST // 100
+headcount = 2 ** 63 - 1
+best = run("search", {"max_tiers": 3}, {"base_pay": 3 * scale},
+           [seller("Huge", scale, headcount=headcount)])["best"]
+assert 15.99 <= best["profit"] / headcount / scale <= 16.0001, best
+
+# The most extreme dislike of risk values only the base pay.
+plan = {"base_pay": LARGEST, "tiers": [{"threshold": 0, "rate_percent": 100}]}
+timid = seller("Timid", scale, uncertainty_percent=100, risk_tolerance=1, outside_offer=LARGEST)
+row = run("evaluate", {"max_tiers": 1}, plan, [timid])["types"][0]
+assert row["verdict"] == "coasts" and LARGEST <= row["best_worth"] <= LARGEST + 2, row
+
+# A hundred tiers at one rate pay the same as one tier.
+types = [seller(f"Type {i}", 5000 + 10 * i, risk_tolerance=20000) for i in range(1000)]
+tiers = [{"threshold": 15000 * i, "rate_percent": 8} for i in range(100)]
+long, short = (run("evaluate", {"max_tiers": 100}, {"base_pay": 30000, "tiers": part}, types)
+               for part in (tiers, tiers[:1]))
+assert long["profit"] > 0 and abs(long["profit"] / short["profit"] - 1) < 1e-6
+
+# A mixed team, where any whole threshold and any hundredth of a percent may be chosen.
+types = [seller(f"Type {i}", 4000 * i, risk_tolerance=10000 * i) for i in range(1, 5)]
+plans = run("search", {"max_tiers": 3}, {"base_pay": 10000, "tiers": tiers[:1]}, types)
+thresholds = [tier["threshold"] for tier in plans["best"]["plan"]["tiers"]]
+assert 1 <= len(thresholds) <= 3 and thresholds == sorted(set(thresholds)), thresholds
+assert all(isinstance(threshold, int) for threshold in thresholds), thresholds
+assert plans["best"]["profit"] > plans["starting"]["profit"]
