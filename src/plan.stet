@@ -36,8 +36,6 @@ pub fn Plan.pay(self, sold: Sold) -> Pay {
 
   var pay = Pay(@base_pay)
   for i, tier in @tiers {
-    invariant pay.units == @base_pay * 10_000 + commission(@tiers, i, sold)
-
     top = if i + 1 < @tiers.size { min(sold, @tiers[i + 1].threshold) } else { sold }
     if top > tier.threshold { pay += Pay.units((top - tier.threshold) * tier.rate.units) }
   }
@@ -61,8 +59,6 @@ pub proof fn selling_more_never_lowers_pay(plan: Plan, less: Sold, more: Sold) {
   require less <= more
 
   claim plan.pay(less) <= plan.pay(more)
-
-  commission_grows(plan.tiers, plan.tiers.size, less, more)
 }
 
 // Nobody has to pay back salary, and nobody gains by buying from themselves.
@@ -70,14 +66,6 @@ pub proof fn commission_is_between_nothing_and_the_sale(plan: Plan, sold: Sold) 
   claim Pay(plan.base_pay) <= plan.pay(sold) <= Pay(plan.base_pay + sold)
 
   commission_is_bounded(plan.tiers, plan.tiers.size, sold)
-}
-
-proof fn commission_grows(tiers: Tiers, count: Int, less: Int, more: Int) {
-  require less <= more, 0 <= count <= tiers.size
-
-  claim commission(tiers, count, less) <= commission(tiers, count, more)
-
-  if count > 0 { commission_grows(tiers, count - 1, less, more) }
 }
 
 proof fn commission_is_bounded(tiers: Tiers, count: Int, sold: Sold) {

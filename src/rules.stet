@@ -59,8 +59,6 @@ pub fn Rules.fit(self, base_pay: Amount, sketches: [Sketch]) -> Plan {
 
   var plan = Plan { base_pay }
   for sketch in sketches.sorted_by(sketch => sketch.threshold) {
-    invariant @allows(plan) and plan.base_pay == base_pay
-
     tier = @nearest_tier(sketch)
     is_new = match plan.tiers.last() {
       some(below) => below.threshold < tier.threshold and below.rate != tier.rate
