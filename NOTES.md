@@ -14,3 +14,13 @@
 4. A type leaves exactly when its best outcome is worse than its outside offer, and then it brings in no sales.
 5. The effort that's reported for a type is the one that it would prefer, even when the plan tempts it to two very different efforts.
 6. The search never hands me a plan that earns less than the one I gave it.
+
+## Other rules that a user would notice
+- A type whose best outcome equals its outside offer, to the cent, stays.
+- A type that's torn between two efforts gives the lower one.
+- A type that leaves isn't paid or replaced, and isn't counted in the spread of pay. In JSON it has no `pay_spread`, and nor does a team that everyone leaves.
+- The starting plan has to follow all of the scenario's rules, for `evaluate` as well as `search`.
+- An unknown field in a scenario is refused, so that a misspelling can't go unnoticed.
+- The search keeps a tier only if it adds more than 0.01% to profit, and stops adding tiers once two in a row don't. If it can't beat the starting plan, that's returned as it was written.
+- If every plan that keeps someone loses money, the best plan may be one that everyone quits, with a profit of 0.
+- Tables round money to whole amounts, and "Over offer" rounds down, so it's negative only for a type that leaves. JSON has means in cents, and percentiles of pay to four places.
