@@ -59,6 +59,17 @@ pub fn Curve.certainty_equivalent(self, sales: Sales, risk_tolerance: F64?) -> F
   @base_pay - tolerance * @log_mean_disutility(sales, tolerance)
 }
 
+// Whether the worth of pay may bend between two levels of sales, with too little luck to smooth it
+// over. A threshold is felt from six deviations away, or from further above by someone who dislikes
+// risk, and so dwells on the worst luck.
+pub fn Curve.bends_sharply(self, low: Sales, high: Sales, risk_tolerance: F64?) -> Bool {
+  if high.median - low.median <= low.deviation { return false }
+  tilt = risk_tolerance.map(tolerance => high.deviation / tolerance) else 0.0
+  from = low.median - (6.0 + tilt) * high.deviation
+  to = high.median + 6.0 * high.deviation
+  @bends.any(bend => from < bend.threshold < to)
+}
+
 // The logarithm of the mean of exp(-commission / tolerance).
 //
 // Inside a tier, that times the normal density is another bell curve, moved down by `rate * tilt`

@@ -34,11 +34,12 @@ pub data Choice { effort: F64, pay_worth: F64, cost: F64 }
 
 pub fn Choice.worth(self) -> F64 { @pay_worth - @cost }
 
+fn Seller.tolerance(self) -> F64? { @risk_tolerance.map(amount => F64(amount)) }
+
 pub fn Seller.choice(self, curve: Curve, effort: F64) -> Choice {
-  tolerance = @risk_tolerance.map(amount => F64(amount))
   Choice {
     effort,
-    pay_worth: curve.certainty_equivalent(@sales(effort), tolerance),
+    pay_worth: curve.certainty_equivalent(@sales(effort), @tolerance()),
     cost: F64(@full_effort_cost) * effort.pow(@cost_steepness),
   }
 }
@@ -51,48 +52,105 @@ fn Choice.appeal(self) -> F64 { @worth() - reluctance * @effort }
 
 const effort_step = 1.0 / 512.0
 
+// Efforts that are this close bring the same sales, to well under a cent.
+const finest_step = 1e-15
+const negligible_worth = 0.0001
+
 // Tiers can make both a low and a high effort better than anything near them, so climbing isn't
-// enough. This finds the best of all the multiples of `effort_step`, and then refines it.
+// enough. This tries efforts all along the range, and refines each one that beats its neighbors,
+// since the best peak may be a sharp one that looks lower from the efforts on either side.
 pub fn Seller.best_choice(self, curve: Curve) -> Choice {
   idle = @choice(curve, 0.0)
   full = @choice(curve, 1.0)
   var best = preferred(idle, full)
-  @explore(curve, idle, full, edit best)
-  @refine(curve, best)
+  tried = @explore(curve, idle, full, edit best)
+  @refine(curve, Bracket { low: idle, peak: idle, high: tried.after_low }, edit best)
+  @refine(curve, Bracket { low: tried.before_high, peak: full, high: full }, edit best)
+  best
 }
 
 fn preferred(first: Choice, second: Choice) -> Choice {
   if second.appeal() > first.appeal() { second } else { first }
 }
 
-// Improves `best` with the efforts between `low` and `high`. More effort never lowers pay or cost,
-// so none of them can beat having the pay of `high` at the cost of `low`.
-fn Seller.explore(self, curve: Curve, low: Choice, high: Choice, edit best: Choice) {
-  bound = Choice { ..low, pay_worth: high.pay_worth }
-  if high.effort - low.effort <= effort_step or bound.appeal() <= best.appeal() { return }
+// More effort never lowers pay or cost, so no effort between `low` and `high` can beat having the
+// pay of `high` at the cost of `low`.
+fn may_beat(low: Choice, high: Choice, best: Choice) -> Bool {
+  Choice { ..low, pay_worth: high.pay_worth }.appeal() > best.appeal()
+}
+
+// Of the efforts that were tried in a range, those next to its ends.
+data Tried { after_low: Choice, before_high: Choice }
+
+// Improves `best` with the efforts between `low` and `high`.
+fn Seller.explore(self, curve: Curve, low: Choice, high: Choice, edit best: Choice) -> Tried {
+  if not may_beat(low, high, best) or not @is_too_wide(curve, low, high) {
+    return Tried { after_low: high, before_high: low }
+  }
 
   middle = @choice(curve, (low.effort + high.effort) / 2.0)
   best = preferred(best, middle)
 
   // Trying the better half first lets the bound rule out more of the other.
-  if high.appeal() > low.appeal() {
-    @explore(curve, middle, high, edit best)
-    @explore(curve, low, middle, edit best)
+  (lower, upper) = if high.appeal() > low.appeal() {
+    first = @explore(curve, middle, high, edit best)
+    (@explore(curve, low, middle, edit best), first)
   } else {
-    @explore(curve, low, middle, edit best)
-    @explore(curve, middle, high, edit best)
+    first = @explore(curve, low, middle, edit best)
+    (first, @explore(curve, middle, high, edit best))
+  }
+
+  @refine(curve, Bracket { low: lower.before_high, peak: middle, high: upper.after_low }, edit best)
+  Tried { after_low: lower.after_low, before_high: upper.before_high }
+}
+
+// Whether a peak could lie between two efforts without showing in either.
+fn Seller.is_too_wide(self, curve: Curve, low: Choice, high: Choice) -> Bool {
+  width = high.effort - low.effort
+  if width > effort_step { return true }
+  width > finest_step
+    and high.pay_worth - low.pay_worth > negligible_worth
+    and curve.bends_sharply(@sales(low.effort), @sales(high.effort), @tolerance())
+}
+
+// An effort that may be near a peak, and those that were tried on either side of it.
+data Bracket { low: Choice, peak: Choice, high: Choice }
+
+// Improves `best` with the top of the peak, if there's one in the bracket.
+fn Seller.refine(self, curve: Curve, start: Bracket, edit best: Choice) {
+  if max(start.low.appeal(), start.high.appeal()) > start.peak.appeal() { return }
+
+  var bracket = start
+  while may_beat(bracket.low, bracket.high, best) {
+    probe = @choice(curve, bracket.next_effort())
+    best = preferred(best, probe)
+
+    // Two efforts of equal worth may have the top between them, so look there before stopping.
+    narrower = bracket.narrowed(probe)
+    if bracket.is_tight() and narrower.is_tight() { return }
+    bracket = narrower
   }
 }
 
-// Closes in on the peak next to `start`, to about two millionths of full effort.
-fn Seller.refine(self, curve: Curve, start: Choice) -> Choice {
-  var best = start, step = effort_step
-  for _ in 0..10 {
-    step /= 2.0
-    for effort in [best.effort - step, best.effort + step] {
-      if 0.0 <= effort <= 1.0 { best = preferred(best, @choice(curve, effort)) }
-    }
-  }
+// Whether the peak is known to a few millionths of full effort, and worth has leveled off. At a
+// cap, or with large amounts, the second takes much smaller steps than the first.
+fn Bracket.is_tight(self) -> Bool {
+  width = @high.effort - @low.effort
+  drop = @peak.appeal() - min(@low.appeal(), @high.appeal())
+  width <= finest_step or (width <= 6e-6 and drop <= negligible_worth)
+}
 
-  best
+// The middle of the wider side.
+fn Bracket.next_effort(self) -> F64 {
+  far = if @high.effort - @peak.effort > @peak.effort - @low.effort { @high } else { @low }
+  (@peak.effort + far.effort) / 2.0
+}
+
+fn Bracket.narrowed(self, probe: Choice) -> Bracket {
+  match (probe.appeal() > @peak.appeal(), probe.effort > @peak.effort) {
+    (true, true) => Bracket { low: @peak, peak: probe, high: @high }
+    (true, false) => Bracket { low: @low, peak: probe, high: @peak }
+    (false, true) => Bracket { ..self, high: probe }
+    (false, false) => Bracket { ..self, low: probe }
+  }
 }
