@@ -15,6 +15,10 @@ pub data Response {
   pay: F64,
 }
 
+// This is as fine as a scenario can draw the coasting line. The effort that's found is only close
+// to the best one, so without the rounding, someone who's right on the line could fall below it.
+pub fn in_percent(effort: F64) -> F64 { (effort * 100.0).round_to(2) }
+
 fn respond(seller: Seller, curve: Curve, coasting_below: Percent) -> Response {
   claim identical(result.best_worth, seller.best_choice(curve).worth().round_to(2))
   claim (result.verdict is :leaves) == (result.best_worth < F64(seller.outside_offer))
@@ -30,7 +34,7 @@ fn respond(seller: Seller, curve: Curve, coasting_below: Percent) -> Response {
 
   sales = seller.sales(best.effort)
   Response {
-    verdict: if best.effort < coasting_below.fraction() { :coasts } else { :works },
+    verdict: if in_percent(best.effort) < F64(coasting_below) { :coasts } else { :works },
     best_worth,
     effort: best.effort,
     sales: sales.mean(),

@@ -1,6 +1,6 @@
 // All that's reported about one plan, with amounts rounded to cents.
 import json { Json }
-import ./forecast { Response, Verdict, forecast }
+import ./forecast { Response, Verdict, forecast, in_percent }
 import ./plan { Plan }
 import ./scenario { Scenario }
 import ./seller { Seller }
@@ -44,7 +44,7 @@ pub fn summarize(scenario: Scenario, plan: Plan) -> Summary {
       name: seller.name,
       headcount: seller.headcount,
       verdict: response.verdict,
-      effort_percent: (response.effort * 100.0).round_to(2),
+      effort_percent: in_percent(response.effort),
       mean_sales: response.sales.round_to(2),
       mean_pay: response.pay.round_to(2),
       pay_spread: pay_spread(plan, groups),
