@@ -7,6 +7,8 @@ import ./scenario { Scenario }
 pub data Candidate { plan: Plan, profit: F64 }
 
 pub fn assess(scenario: Scenario, sketches: [Sketch]) -> Candidate {
+  claim result.plan.tiers.size <= sketches.size
+
   plan = scenario.rules.fit(scenario.plan.base_pay, sketches)
   Candidate { plan, profit: forecast(scenario, plan).profit }
 }
@@ -26,17 +28,22 @@ fn sales_ceiling(scenario: Scenario) -> F64 {
 pub fn climb(scenario: Scenario, take start: Candidate) -> Candidate {
   var current = start
   loop {
+    decreases u64.max_value() - current.profit.ordered_bits()  // There are only so many floats.
+
     nearby = neighbors(scenario, current.plan).map(sketches => assess(scenario, sketches))
     best = nearby.max_by(candidate => candidate.profit) else return current
-    if best.profit <= current.profit + max(0.01, 1e-6 * current.profit.abs()) { return current }
+    gain = best.profit - current.profit
+    if not (gain > max(0.01, 1e-6 * current.profit.abs())) { return current }
     current = best
   }
 }
 
 pub fn best_without_one_tier(scenario: Scenario, plan: Plan) -> Candidate? {
+  claim if result is some(shorter) { shorter.plan.tiers.size < plan.tiers.size }
+
   tiers = sketch_of(plan)
-  shorter = List.filled_by(tiers.size, i => assess(scenario, replaced(tiers, i, [])))
-  shorter.max_by(candidate => candidate.profit)
+  candidates = List.filled_by(tiers.size, i => assess(scenario, replaced(tiers, i, [])))
+  candidates.max_by(candidate => candidate.profit)
 }
 
 // The plans that lack one tier, or have one threshold or rate moved by 1, 2, 4 or more steps.
@@ -63,7 +70,8 @@ fn neighbors(scenario: Scenario, plan: Plan) -> List<List<Sketch>> {
 
 fn moves(step: F64, limit: F64) -> List<F64> {
   var found = List<F64>(), distance = step
-  while distance <= limit {
+  for _ in 0..64 {  // No amount or rate is anywhere near 2^64 steps.
+    if distance > limit { break }
     found.extend([-distance, distance])
     distance *= 2.0
   }
@@ -72,6 +80,8 @@ fn moves(step: F64, limit: F64) -> List<F64> {
 }
 
 fn replaced(tiers: [Sketch], index: Int, replacement: [Sketch]) -> List<Sketch> {
+  require 0 <= index < tiers.size
+
   var result = copy tiers[..index]
   result.extend(replacement)
   result.extend(tiers[index + 1..])

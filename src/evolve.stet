@@ -14,23 +14,35 @@ const population_size = 40
 const generations_per_tier = 150
 
 // Longer plans mostly build on shorter ones, and gain little from more.
-const max_generations = 450
+const max_tiers_with_generations = 3
 const crossover_chance = 0.9
 
-// A quarter of the population starts from the `known` tiers, of which there can't be more than
-// `tier_count`.
+// A quarter of the population starts from as many of the `known` tiers as fit.
 pub fn evolve(scenario: Scenario, tier_count: Int, known: [Sketch], edit rng: Rng) -> Candidate {
+  require tier_count >= 1
+
   var population = List<Member>()
   for i in 0..population_size {
-    var sketches = if i % 4 == 0 { copy known } else { List<Sketch>() }
-    while sketches.size < tier_count { sketches.push(random_sketch(scenario, edit rng)) }
+    invariant population.size == i and have_tiers(population, tier_count)
+
+    var sketches = if i % 4 == 0 { copy known.first_items(tier_count) } else { List<Sketch>() }
+    while sketches.size < tier_count {
+      invariant sketches.size <= tier_count
+
+      sketches.push(random_sketch(scenario, edit rng))
+    }
+
     population.push(member(scenario, sketches))
   }
 
-  for _ in 0..min(generations_per_tier * tier_count, max_generations) {
+  for _ in 0..generations_per_tier * min(tier_count, max_tiers_with_generations) {
+    invariant population.size == population_size and have_tiers(population, tier_count)
+
     population.sort_by(each_member => -each_member.candidate.profit)
     if has_converged(population) { break }
     for i in 0..population_size {
+      invariant population.size == population_size and have_tiers(population, tier_count)
+
       child = member(scenario, offspring(scenario, population, i, edit rng))
       if child.candidate.profit >= population[i].candidate.profit { population[i] = child }
     }
@@ -40,8 +52,14 @@ pub fn evolve(scenario: Scenario, tier_count: Int, known: [Sketch], edit rng: Rn
   best.candidate
 }
 
+spec fn have_tiers(population: [Member], count: Int) -> Bool {
+  every each_member in population { each_member.sketches.size == count }
+}
+
 // Sorting the tiers means that the same position plays a similar part in every member.
 fn member(scenario: Scenario, sketches: [Sketch]) -> Member {
+  claim result.sketches.size == sketches.size
+
   Member {
     sketches: sketches.sorted_by(sketch => sketch.threshold),
     candidate: assess(scenario, sketches),
@@ -50,6 +68,8 @@ fn member(scenario: Scenario, sketches: [Sketch]) -> Member {
 
 // Whether the better half of a sorted population is within 0.001% of the best.
 fn has_converged(population: [Member]) -> Bool {
+  require population.size == population_size
+
   best = population[0].candidate.profit
   best - population[population_size / 2].candidate.profit <= 1e-5 * best.abs()
 }
@@ -67,6 +87,11 @@ fn random_sketch(scenario: Scenario, edit rng: Rng) -> Sketch {
 
 // Moves a member toward one of the best quarter, and by the difference between two others.
 fn offspring(scenario: Scenario, population: [Member], index: Int, edit rng: Rng) -> List<Sketch> {
+  require population.size == population_size, 0 <= index < population_size
+  proved require have_tiers(population, population[index].sketches.size)
+
+  claim result.size == population[index].sketches.size
+
   leader = population[rng.below(population_size / 4)].sketches
   first = population[rng.below(population_size)].sketches
   second = population[rng.below(population_size)].sketches

@@ -32,10 +32,15 @@ pub Plan is Json
 pub fn Percent.fraction(self) -> F64 { F64(self) / 100.0 }
 
 pub fn Plan.pay(self, sold: Sold) -> Pay {
+  claim never panics
   claim result.units == @base_pay * 10_000 + commission(@tiers, @tiers.size, sold)
 
   var pay = Pay(@base_pay)
   for i, tier in @tiers {
+    invariant pay.units == @base_pay * 10_000 + commission(@tiers, i, sold)
+
+    proof commission_is_bounded(@tiers, i + 1, sold)
+
     top = if i + 1 < @tiers.size { min(sold, @tiers[i + 1].threshold) } else { sold }
     if top > tier.threshold { pay += Pay.units((top - tier.threshold) * tier.rate.units) }
   }

@@ -7,6 +7,8 @@ import ./spread { Spread }
 import ./summary { Comparison, Summary, TypeSummary }
 
 pub fn compare(plans: Comparison) -> Text {
+  claim never panics
+
   starting = describe("Starting plan", plans.starting)
   if plans.best.plan == plans.starting.plan { return "{starting}\nNo better plan was found.\n" }
 
@@ -15,6 +17,8 @@ pub fn compare(plans: Comparison) -> Text {
 }
 
 pub fn describe(title: Str, summary: Summary) -> Text {
+  claim never panics
+
   sections: List<Text> = [
     "{title}, with base pay of {summary.plan.base_pay.with_commas()}\n",
     tiers_table(summary.plan),

@@ -38,11 +38,13 @@ pub fn Rules.breach(self, plan: Plan) -> Breach? {
 }
 
 pub spec fn Rules.allows(self, plan: Plan) -> Bool {
-  plan.tiers.size <= @max_tiers and every tier in plan.tiers {
-    tier.rate <= @max_rate
-      and tier.threshold % @threshold_step == 0
-      and tier.rate.units % @rate_step.units == 0
-  }
+  plan.tiers.size <= @max_tiers
+    and (every i in 1..plan.tiers.size { plan.tiers[i - 1].threshold < plan.tiers[i].threshold })
+    and every tier in plan.tiers {
+      tier.rate <= @max_rate
+        and tier.threshold % @threshold_step == 0
+        and tier.rate.units % @rate_step.units == 0
+    }
 }
 
 // A tier that the search has thought of, which may break any rule. Its rate is in percent.
@@ -56,6 +58,7 @@ pub fn sketch_of(plan: Plan) -> List<Sketch> {
 // out if it repeats the threshold or the rate below it, or if there's no room for it.
 pub fn Rules.fit(self, base_pay: Amount, sketches: [Sketch]) -> Plan {
   claim @allows(result) and result.base_pay == base_pay
+  claim result.tiers.size <= sketches.size
 
   var plan = Plan { base_pay }
   for sketch in sketches.sorted_by(sketch => sketch.threshold) {

@@ -22,6 +22,8 @@ pub Tuning is cli.Cli
 pub fn best_plan(scenario: Scenario, tuning: Tuning) -> Plan {
   proved require scenario.rules.allows(scenario.plan)
 
+  claim terminates
+  claim never panics except ["deep recursion"]  // The search for an effort goes 50 calls deep.
   claim scenario.rules.allows(result) and result.base_pay == scenario.plan.base_pay
   claim result == scenario.plan
     or forecast(scenario, result).profit > forecast(scenario, scenario.plan).profit
@@ -56,6 +58,8 @@ fn is_worthwhile(longer: Candidate, shorter: Candidate) -> Bool {
 fn simplify(scenario: Scenario, take start: Candidate) -> Candidate {
   var current = start
   loop {
+    decreases current.plan.tiers.size
+
     shorter = best_without_one_tier(scenario, current.plan) else return current
     if is_worthwhile(current, shorter) { return current }
     current = shorter
@@ -70,6 +74,8 @@ fn best_of_tries(
   tries: Tries,
   edit rng: Rng,
 ) -> Candidate {
+  require tier_count >= 1
+
   seed = rng.next()
   found = parallel.filled_by(tries, index => {
     var stream = random.stream(seed, index)

@@ -52,8 +52,8 @@ fn Choice.appeal(self) -> F64 { @worth() - reluctance * @effort }
 
 const effort_step = 1.0 / 512.0
 
-// Efforts that are this close bring the same sales, to well under a cent.
-const finest_step = 1e-15
+// After the range of effort is halved this often, neighbors bring the same sales to under a cent.
+const max_halvings = 50
 const negligible_worth = 0.0001
 
 // Tiers can make both a low and a high effort better than anything near them, so climbing isn't
@@ -63,7 +63,7 @@ pub fn Seller.best_choice(self, curve: Curve) -> Choice {
   idle = @choice(curve, 0.0)
   full = @choice(curve, 1.0)
   var best = preferred(idle, full)
-  tried = @explore(curve, idle, full, edit best)
+  tried = @explore(curve, idle, full, max_halvings, edit best)
   @refine(curve, Bracket { low: idle, peak: idle, high: tried.after_low }, edit best)
   @refine(curve, Bracket { low: tried.before_high, peak: full, high: full }, edit best)
   best
@@ -83,8 +83,17 @@ fn may_beat(low: Choice, high: Choice, best: Choice) -> Bool {
 data Tried { after_low: Choice, before_high: Choice }
 
 // Improves `best` with the efforts between `low` and `high`.
-fn Seller.explore(self, curve: Curve, low: Choice, high: Choice, edit best: Choice) -> Tried {
-  if not may_beat(low, high, best) or not @is_too_wide(curve, low, high) {
+fn Seller.explore(
+  self,
+  curve: Curve,
+  low: Choice,
+  high: Choice,
+  halvings: Int,
+  edit best: Choice,
+) -> Tried {
+  decreases max(halvings, 0)
+
+  if halvings <= 0 or not may_beat(low, high, best) or not @is_too_wide(curve, low, high) {
     return Tried { after_low: high, before_high: low }
   }
 
@@ -93,11 +102,11 @@ fn Seller.explore(self, curve: Curve, low: Choice, high: Choice, edit best: Choi
 
   // Trying the better half first lets the bound rule out more of the other.
   (lower, upper) = if high.appeal() > low.appeal() {
-    first = @explore(curve, middle, high, edit best)
-    (@explore(curve, low, middle, edit best), first)
+    first = @explore(curve, middle, high, halvings - 1, edit best)
+    (@explore(curve, low, middle, halvings - 1, edit best), first)
   } else {
-    first = @explore(curve, low, middle, edit best)
-    (first, @explore(curve, middle, high, edit best))
+    first = @explore(curve, low, middle, halvings - 1, edit best)
+    (first, @explore(curve, middle, high, halvings - 1, edit best))
   }
 
   @refine(curve, Bracket { low: lower.before_high, peak: middle, high: upper.after_low }, edit best)
@@ -106,10 +115,8 @@ fn Seller.explore(self, curve: Curve, low: Choice, high: Choice, edit best: Choi
 
 // Whether a peak could lie between two efforts without showing in either.
 fn Seller.is_too_wide(self, curve: Curve, low: Choice, high: Choice) -> Bool {
-  width = high.effort - low.effort
-  if width > effort_step { return true }
-  width > finest_step
-    and high.pay_worth - low.pay_worth > negligible_worth
+  if high.effort - low.effort > effort_step { return true }
+  high.pay_worth - low.pay_worth > negligible_worth
     and curve.bends_sharply(@sales(low.effort), @sales(high.effort), @tolerance())
 }
 
@@ -121,7 +128,8 @@ fn Seller.refine(self, curve: Curve, start: Bracket, edit best: Choice) {
   if max(start.low.appeal(), start.high.appeal()) > start.peak.appeal() { return }
 
   var bracket = start
-  while may_beat(bracket.low, bracket.high, best) {
+  for _ in 0..2 * max_halvings {
+    if not may_beat(bracket.low, bracket.high, best) { return }
     probe = @choice(curve, bracket.next_effort())
     best = preferred(best, probe)
 
@@ -137,7 +145,7 @@ fn Seller.refine(self, curve: Curve, start: Bracket, edit best: Choice) {
 fn Bracket.is_tight(self) -> Bool {
   width = @high.effort - @low.effort
   drop = @peak.appeal() - min(@low.appeal(), @high.appeal())
-  width <= finest_step or (width <= 6e-6 and drop <= negligible_worth)
+  width <= 6e-6 and drop <= negligible_worth
 }
 
 // The middle of the wider side.

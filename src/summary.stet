@@ -34,6 +34,9 @@ pub Summary is Json
 pub Comparison is Json
 
 pub fn summarize(scenario: Scenario, plan: Plan) -> Summary {
+  claim terminates
+  claim never panics except ["deep recursion"]
+
   team = forecast(scenario, plan)
   var staying = List<Group>(), types = List<TypeSummary>()
   for i, seller in scenario.sellers {
