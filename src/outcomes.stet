@@ -1,7 +1,9 @@
 // Integrates a plan's pay over uncertain sales. Luck is normal and pay is linear inside each tier,
 // so every integral has a closed form.
+part proofs/outcomes
+
 import math { tau }
-import ./plan { Plan }
+import ./plan { Amount, Pay, Plan, Tier }
 
 // What one person may sell: a normal distribution, in which anything below zero counts as zero.
 // With a deviation of zero, sales are certain.
@@ -31,9 +33,15 @@ pub type Curve { base_pay: F64, bends: List<Bend> }
 data Bend { threshold: F64, commission: F64, rate_below: F64, rate_above: F64 }
 
 pub fn Curve.of(plan: Plan) -> Curve {
+  claim result.base_pay == F64(plan.base_pay) and result.bends.size == plan.tiers.size
+  claim every i, bend in result.bends { bend.follows(plan, i) }
+
   var bends = List<Bend>(), rate_below = 0.0
-  for tier in plan.tiers {
-    commission = F64(plan.pay(tier.threshold) - plan.pay(0))
+  for i, tier in plan.tiers {
+    invariant bends.size == i and every k, bend in bends { bend.follows(plan, k) }
+    invariant identical(rate_below, if i == 0 { 0.0 } else { plan.tiers[i - 1].rate.fraction() })
+
+    commission = (plan.pay(tier.threshold) - Pay(plan.base_pay)).float()
     rate_above = tier.rate.fraction()
     bends.push(Bend { threshold: F64(tier.threshold), commission, rate_below, rate_above })
     rate_below = rate_above
@@ -42,7 +50,40 @@ pub fn Curve.of(plan: Plan) -> Curve {
   Curve { base_pay: F64(plan.base_pay), bends }
 }
 
+// Whether this bend is at one of the plan's thresholds, with the plan's pay and rates there.
+spec fn Bend.follows(self, plan: Plan, index: Int) -> Bool {
+  tier = plan.tiers.get(index) else return false
+  units_below = if index == 0 { 0 } else { plan.tiers[index - 1].rate.units }
+  @threshold == F64(tier.threshold)
+    and @commission == F64(earned(plan, tier.threshold)) / 10_000.0
+    and @rate_above == F64(tier.rate.units) / 10_000.0
+    and @rate_below == F64(units_below) / 10_000.0
+}
+
+// The exact commission, in ten-thousandths.
+spec fn earned(plan: Plan, sold: Amount) -> Int { plan.pay(sold).units - plan.base_pay * 10_000 }
+
+// The pay for sales that are certain.
+fn Curve.pay(self, sold: F64) -> F64 { @base_pay + @commission(sold) }
+
+// Stopping at the next bend's commission keeps a rounding error from making pay dip there.
+fn Curve.commission(self, sold: F64) -> F64 {
+  reached = @bends_below(sold)
+  if reached == 0 { return 0.0 }
+  commission = @bends[reached - 1].commission_at(sold)
+  if reached < @bends.size { min(commission, @bends[reached].commission) } else { commission }
+}
+
+fn Bend.commission_at(self, sold: F64) -> F64 { @commission + @rate_above * (sold - @threshold) }
+
+fn Curve.bends_below(self, sold: F64) -> Int {
+  @bends.find_where(bend => sold <= bend.threshold) else @bends.size
+}
+
 pub fn Curve.mean_pay(self, sales: Sales) -> F64 {
+  claim if sales.deviation == 0.0 { identical(result, @pay(sales.median)) }
+
+  if sales.deviation == 0.0 { return @pay(sales.median) }
   var pay = @base_pay
   for bend in @bends {
     pay += (bend.rate_above - bend.rate_below) * sales.mean_above(bend.threshold)
@@ -54,6 +95,8 @@ pub fn Curve.mean_pay(self, sales: Sales) -> F64 {
 // The sure pay that someone would like just as much as this uncertain pay, if their utility is
 // -exp(-pay / risk_tolerance). Someone with no risk tolerance given doesn't mind risk.
 pub fn Curve.certainty_equivalent(self, sales: Sales, risk_tolerance: F64?) -> F64 {
+  claim if sales.deviation == 0.0 { identical(result, @pay(sales.median)) }
+
   tolerance = risk_tolerance else return @mean_pay(sales)
   if sales.deviation == 0.0 { return @mean_pay(sales) }
   @base_pay - tolerance * @log_mean_disutility(sales, tolerance)

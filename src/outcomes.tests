@@ -77,3 +77,36 @@ test "at any size, risky pay is worth between its base and its mean" (tiers: Tie
     }
   }
 }
+
+// Finding the best effort relies on this, as well as the rule that selling more never lowers pay.
+test "at any size, better prospects never lower the mean or the worth of pay" (
+  tiers: Tiers,
+  amount: Amount,
+) {
+  curve = Curve.of(Plan { base_pay: 0, tiers })
+  for median in tiers.map(tier => F64(tier.threshold)) + [F64(amount)] {
+    for uncertainty in [1e-4, 0.2, 1.0] {
+      for share in [0.0, 0.5, 0.9999, 1.0 - 1e-12] {
+        worse = Sales { median: median * share, deviation: median * share * uncertainty }
+        better = Sales { median, deviation: median * uncertainty }
+        expect curve.mean_pay(worse) <= curve.mean_pay(better) + 0.005
+        for tolerance in [1.0, 1e4, F64(max_amount)] {
+          expect curve.certainty_equivalent(worse, tolerance)
+            <= curve.certainty_equivalent(better, tolerance) + 0.005
+        }
+      }
+    }
+  }
+}
+
+test "at any size, sales with a trace of luck are worth the plan's exact pay" (
+  plan: Plan,
+  amount: Amount,
+) {
+  curve = Curve.of(plan)
+  for sold in plan.tiers.map(tier => tier.threshold) + [amount] {
+    sales = Sales { median: F64(sold), deviation: 0.001 }
+    expect curve.mean_pay(sales).is_near(F64(plan.pay(sold)), 0.005)
+    expect curve.certainty_equivalent(sales, 1000.0).is_near(F64(plan.pay(sold)), 0.005)
+  }
+}

@@ -29,7 +29,9 @@ pub data Plan { base_pay: Amount, tiers: Tiers = [] }
 pub Tier is Json { rate as "rate_percent" }
 pub Plan is Json
 
-pub fn Percent.fraction(self) -> F64 { F64(self) / 100.0 }
+pub fn Percent.fraction(self) -> F64 { F64(@units) / 10_000.0 }
+
+pub fn Pay.float(self) -> F64 { F64(@units) / 10_000.0 }
 
 pub fn Plan.pay(self, sold: Sold) -> Pay {
   claim never panics
@@ -71,6 +73,35 @@ pub proof fn commission_is_between_nothing_and_the_sale(plan: Plan, sold: Sold) 
   claim Pay(plan.base_pay) <= plan.pay(sold) <= Pay(plan.base_pay + sold)
 
   commission_is_bounded(plan.tiers, plan.tiers.size, sold)
+}
+
+// From a threshold up to the next one, pay rises at just that tier's rate.
+pub proof fn pay_is_straight_inside_a_tier(plan: Plan, index: Int, sold: Sold) {
+  require 0 <= index < plan.tiers.size, plan.tiers[index].threshold <= sold
+  require if index + 1 < plan.tiers.size { sold <= plan.tiers[index + 1].threshold }
+
+  spec tier = plan.tiers[index]
+  claim plan.pay(sold).units
+    == plan.pay(tier.threshold).units + tier.rate.units * (sold - tier.threshold)
+
+  commission_is_straight(plan.tiers, plan.tiers.size, index, sold)
+}
+
+proof fn commission_is_straight(tiers: Tiers, count: Int, index: Int, sold: Sold) {
+  require 0 <= count <= tiers.size, 0 <= index < tiers.size, tiers[index].threshold <= sold
+  require if index + 1 < tiers.size { sold <= tiers[index + 1].threshold }
+
+  claim commission(tiers, count, sold)
+    == commission(tiers, count, tiers[index].threshold)
+      + if index < count { tiers[index].rate.units * (sold - tiers[index].threshold) } else { 0 }
+
+  if count > 0 { commission_is_straight(tiers, count - 1, index, sold) }
+}
+
+pub proof fn only_base_pay_below_the_tiers(plan: Plan, sold: Sold) {
+  require if plan.tiers.size > 0 { sold <= plan.tiers[0].threshold }
+
+  claim plan.pay(sold) == Pay(plan.base_pay)
 }
 
 proof fn commission_is_bounded(tiers: Tiers, count: Int, sold: Sold) {
