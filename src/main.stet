@@ -34,6 +34,8 @@ fn run(options: Options) -> Text {
 }
 
 fn evaluate(scenario: Scenario, as_json: Bool) -> Text {
+  proved require scenario.rules.allows(scenario.plan)
+
   summary = summarize(scenario, scenario.plan)
   if as_json { json_text(summary) } else { report.describe("Plan", summary) }
 }

@@ -10,6 +10,8 @@ pub data Spread { p10: Pay, median: Pay, p90: Pay }
 // The spread for someone who's picked at random from the groups, or none if there are no groups.
 // Pay never falls as sales rise, so a percentile of pay is the pay at that percentile of sales.
 pub fn pay_spread(plan: Plan, groups: [Group]) -> Spread? {
+  claim (result is none) == groups.is_empty()
+
   if groups.is_empty() { return none }
   Spread {
     p10: plan.pay(sales_percentile(groups, 10.0)),

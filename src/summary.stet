@@ -1,6 +1,9 @@
 // All that's reported about one plan, with amounts rounded to cents.
 import json { Json }
-import ./forecast { Response, Verdict, forecast, in_percent }
+import ./forecast {
+  Response, Verdict, forecast, in_percent, leaves, sales_at_best_effort, those_who_stay,
+}
+import ./outcomes { Curve }
 import ./plan { Plan }
 import ./scenario { Scenario }
 import ./seller { Seller }
@@ -33,27 +36,66 @@ pub data Comparison { starting: Summary, best: Summary }
 pub Summary is Json
 pub Comparison is Json
 
+spec fn TypeSummary.shows(self, seller: Seller, response: Response) -> Bool {
+  (@name, @headcount, @outside_offer) == (seller.name, seller.headcount, seller.outside_offer)
+    and @verdict == response.verdict
+    and identical(@best_worth, response.best_worth)
+    and identical(@effort_percent, in_percent(response.effort))
+    and identical(@mean_sales, response.sales.round_to(2))
+    and identical(@mean_pay, response.pay.round_to(2))
+}
+
+spec fn group_of(seller: Seller, curve: Curve) -> Group {
+  Group { people: F64(seller.headcount), sales: sales_at_best_effort(seller, curve) }
+}
+
+spec fn groups_who_stay(sellers: [Seller], curve: Curve) -> [Group] {
+  those_who_stay(sellers, curve).map(seller => group_of(seller, curve))
+}
+
+spec fn TypeSummary.counts_only_if_staying(self, seller: Seller, plan: Plan) -> Bool {
+  if leaves(seller, Curve.of(plan)) {
+    @verdict is :leaves and @mean_sales == 0.0 and @mean_pay == 0.0 and @pay_spread is none
+  } else {
+    @verdict is not :leaves and @pay_spread == pay_spread(plan, [group_of(seller, Curve.of(plan))])
+  }
+}
+
 pub fn summarize(scenario: Scenario, plan: Plan) -> Summary {
+  // Every plan that's reported comes through here.
+  proved require scenario.rules.allows(plan)
+
   claim terminates
   claim never panics except ["deep recursion"]
 
+  spec expected = forecast(scenario, plan)
+  spec curve = Curve.of(plan)
+  claim result.plan == plan and result.types.size == scenario.sellers.size
+  claim identical(result.sales, expected.sales.round_to(2))
+  claim identical(result.pay, expected.pay.round_to(2))
+  claim identical(result.profit, expected.profit.round_to(2))
+  claim every i, row in result.types {
+    row.shows(scenario.sellers[i], expected.responses[i])
+      and row.counts_only_if_staying(scenario.sellers[i], plan)
+  }
+
+  // A type that leaves isn't part of the spread of pay.
+  claim result.pay_spread == pay_spread(plan, groups_who_stay(scenario.sellers, curve))
+
+  prove 0.0.round_to(2) == 0.0
   team = forecast(scenario, plan)
   var staying = List<Group>(), types = List<TypeSummary>()
   for i, seller in scenario.sellers {
+    invariant types.size == i and every k, row in types {
+      row.shows(scenario.sellers[k], team.responses[k])
+        and row.counts_only_if_staying(scenario.sellers[k], plan)
+    }
+
+    invariant identical(staying[..], groups_who_stay(scenario.sellers[..i], curve))
+
     response = team.responses[i]
-    groups = groups_staying(seller, response)
-    staying.extend(groups)
-    types.push(TypeSummary {
-      name: seller.name,
-      headcount: seller.headcount,
-      verdict: response.verdict,
-      effort_percent: in_percent(response.effort),
-      mean_sales: response.sales.round_to(2),
-      mean_pay: response.pay.round_to(2),
-      pay_spread: pay_spread(plan, groups),
-      best_worth: response.best_worth,
-      outside_offer: seller.outside_offer,
-    })
+    staying.extend(groups_staying(seller, response))
+    types.push(summarize_type(plan, seller, response))
   }
 
   Summary {
@@ -63,6 +105,20 @@ pub fn summarize(scenario: Scenario, plan: Plan) -> Summary {
     pay: team.pay.round_to(2),
     pay_spread: pay_spread(plan, staying),
     types,
+  }
+}
+
+fn summarize_type(plan: Plan, seller: Seller, response: Response) -> TypeSummary {
+  TypeSummary {
+    name: seller.name,
+    headcount: seller.headcount,
+    verdict: response.verdict,
+    effort_percent: in_percent(response.effort),
+    mean_sales: response.sales.round_to(2),
+    mean_pay: response.pay.round_to(2),
+    pay_spread: pay_spread(plan, groups_staying(seller, response)),
+    best_worth: response.best_worth,
+    outside_offer: seller.outside_offer,
   }
 }
 
