@@ -36,12 +36,26 @@ fn run(options: Options) -> Text {
 fn evaluate(scenario: Scenario, as_json: Bool) -> Text {
   proved require scenario.rules.allows(scenario.plan)
 
+  claim result
+    == if as_json {
+      json_text(summarize(scenario, scenario.plan))
+    } else {
+      report.describe("Plan", summarize(scenario, scenario.plan))
+    }
+
   summary = summarize(scenario, scenario.plan)
   if as_json { json_text(summary) } else { report.describe("Plan", summary) }
 }
 
 fn search(scenario: Scenario, tuning: Tuning, as_json: Bool) -> Text {
   proved require scenario.rules.allows(scenario.plan)
+
+  spec expected = Comparison {
+    starting: summarize(scenario, scenario.plan),
+    best: summarize(scenario, best_plan(scenario, tuning)),
+  }
+
+  claim result == if as_json { json_text(expected) } else { report.compare(expected) }
 
   plans = Comparison {
     starting: summarize(scenario, scenario.plan),
@@ -54,6 +68,11 @@ fn search(scenario: Scenario, tuning: Tuning, as_json: Bool) -> Text {
 fn json_text<T: Json>(value: T) -> Text { json.pretty(json.encode(value)) + "\n" }
 
 fn main() -> u8 {
+  claim never uses files except [files.read]
+  claim if result == 0 and run called {
+    any run returned output { io.printed() == output.bytes }
+  }
+
   options = cli.read<Options>("commission") catch e { return cli.report(e) }
   output = run(options) catch e {
     return match e {

@@ -44,6 +44,11 @@ fn types_table(types: [TypeSummary]) -> Text {
 }
 
 fn type_row(of: TypeSummary) -> List<Text> {
+  claim result.size == 9 and result[0] == of.name and result[1] == of.verdict.name
+  claim if of.pay_spread is none {
+    every i in 3..8 { result[i] == "-" }
+  }
+
   var row: List<Text> = [of.name, of.verdict.name, of.headcount.with_commas()]
   if of.pay_spread is some(spread) {
     row.push("{of.effort_percent.to_fixed(1)}%")

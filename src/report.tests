@@ -1,0 +1,77 @@
+import ./plan { Percent }
+import ./samples {
+  PlanSample, SellerSample, flat_rate, plan_from, scenario_with, seller_from, textbook_seller,
+}
+import ./seller { Seller }
+import ./summary { summarize }
+
+// The rest of the words on the only line that starts with `label`.
+fn words_after(report: Str, label: Str) -> List<Text> {
+  lines = report.lines().filter(line => line.starts_with("{label} ") and not line.contains("Rate"))
+  [line] = lines else panic("one line should start with {label}")
+  line.trim_prefix(label).words().map(word => "{word}")
+}
+
+fn number(word: Str) -> F64 {
+  word.replace(",", "").trim_suffix("%").to_float() else panic("{word} isn't a number")
+}
+
+fn shows(words: [Text], amounts: [F64]) -> Bool {
+  words.size == amounts.size and every i, word in words { number(word).is_near(amounts[i], 0.5) }
+}
+
+test "the tables read back as the summary that they were made from" (
+  plan: PlanSample,
+  first: SellerSample,
+  second: SellerSample,
+) {
+  team: List<Seller> = [
+    Seller { ..seller_from(first), name: "First" },
+    Seller { ..seller_from(second), name: "Second" },
+  ]
+  summary = summarize(scenario_with(team), plan_from(plan))
+  text = describe("Plan", summary)
+
+  for row in summary.types {
+    words = words_after(text, row.name)
+    expect words[..2] == [row.verdict.name, "{row.headcount}"]
+    expect number(words[7]) == (row.best_worth - F64(row.outside_offer)).floor()
+    expect words[7].starts_with("-") == (row.verdict is :leaves)
+    if row.pay_spread is some(pay) {
+      expect number(words[2]).is_near(row.effort_percent, 0.051)
+      expect shows(words[3..7], [row.mean_sales, row.mean_pay, F64(pay.p10), F64(pay.p90)])
+    } else {
+      expect words[2..7] == ["-", "-", "-", "-", "-"]
+    }
+
+    for (label, verdict) in [("Would coast:", Verdict.coasts), ("Would quit:", Verdict.leaves)] {
+      expect words_after(text, label).join(" ").contains(row.name) == (row.verdict == verdict)
+    }
+  }
+
+  expect shows(words_after(text, "Sales"), [summary.sales])
+  expect shows(words_after(text, "Pay"), [summary.pay])
+  expect shows(words_after(text, "Profit"), [summary.profit])
+  if summary.pay_spread is some(pay) {
+    words = words_after(text, "Spread of pay:")
+    expect shows([words[1], words[3], words[5]], [F64(pay.p10), F64(pay.median), F64(pay.p90)])
+  }
+}
+
+fn at_rate(rate: Percent) -> Summary {
+  summarize(scenario_with([textbook_seller()]), flat_rate(rate))
+}
+
+test "the rise in profit is the best plan's less the starting plan's, even from a loss" {
+  // At 5%, 10% and 30%, the profit is 90,000, 120,000 and -80,000.
+  expect compare(Comparison { starting: at_rate(5), best: at_rate(10) })
+    .ends_with("\n\nProfit rises by 30,000.\n")
+  expect compare(Comparison { starting: at_rate(30), best: at_rate(10) })
+    .ends_with("\n\nProfit rises by 200,000.\n")
+}
+
+test money {
+  1_234_567.5 => "1,234,568"
+  -999.5      => "-1,000"
+  -0.25       => "0"
+}
