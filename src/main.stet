@@ -81,9 +81,8 @@ fn main() -> u8 {
     }
   }
 
-  io.with_stdout(add => add(output)) catch e {
-    return io.report(3, "commission: output was lost: {e}")
-  }
+  // Unlike a buffered print, this reports a closed pipe, and doesn't end the program by itself.
+  io.write_stdout(output) catch e { return io.report(3, "commission: output was lost: {e}") }
 
   0
 }

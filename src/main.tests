@@ -1,6 +1,6 @@
 // These tests run the real main on a simulated machine.
 import json
-import server/scenarios { CommandResult, run_command }
+import server/scenarios { CommandResult, run_command, start_command }
 import ./plan { Plan }
 
 const team: Str = embed "../examples/team.json"
@@ -83,5 +83,70 @@ test "search says so when it can't improve the plan" with scenarios {
   with_tool(() => {
     expect run_command("search -", input: no_tiers).stdout
       .ends_with("\nNo better plan was found.\n")
+  })
+}
+
+const textbook = `
+  {
+    "margin_percent": 25,
+    "rules": {"max_tiers": 1},
+    "plan": {"base_pay": 30000, "tiers": []},
+    "types": [{
+      "name": "Textbook", "sales_at_no_effort": 200000, "sales_at_full_effort": 1000000,
+      "uncertainty_percent": 0, "full_effort_cost": 40000, "outside_offer": 0
+    }]
+  }
+  `
+
+// Many pairs of a threshold and a rate earn about the same here, so each search finds its own.
+fn plan_found(options: Str) -> Plan {
+  result = run_command("search - --json {options}", input: textbook)
+  expect (result.exit_code, result.stderr) == (0, "")
+  json.parse(result.stdout).at("best").at("plan").decode<Plan>()
+}
+
+test "--seed and --tries each steer the search, and the same ones repeat it" with scenarios {
+  with_tool(() => {
+    found = plan_found("--seed 2 --tries 1")
+    expect found == plan_found("--tries 1 --seed 2")
+    expect found != plan_found("--seed -3 --tries 1")
+    expect found != plan_found("--seed 2 --tries 4")
+    expect found == best_plan(parse(textbook), Tuning { seed: 2, tries: 1 })
+  })
+}
+
+test "a seed or a number of tries that makes no sense exits with 2" with scenarios {
+  (arguments, message) = each(
+    ("search team.json --tries 0", "--tries must be 1 to 1000000"),
+    ("search team.json --tries 1000001", "--tries must be 1 to 1000000"),
+    ("search team.json --seed 1.5", "--seed has to be an integer"),
+    ("evaluate team.json --seed 1", "unknown option --seed"),
+  )
+  with_tool(() => {
+    expect run_command(arguments)
+      == CommandResult { exit_code: 2, stderr: "commission: {message} (see --help)\n" }
+  })
+}
+
+test "search ends by saying how much profit rises" with scenarios {
+  // At a flat rate of r%, profit is (25 - r) * (2,000 + 800 r) - 30,000 until effort is full at
+  // 10%.
+  flat_rates = textbook
+    .replace(`"max_tiers": 1`, `"max_tiers": 1, "threshold_step": 10000000`)
+    .replace("[]", `[{"threshold": 0, "rate_percent": 5}]`)
+  with_tool(() => {
+    output = run_command("search -", input: flat_rates).stdout
+    expect output.lines().filter(line => line.starts_with("Profit"))
+      == ["Profit   90,000", "Profit    120,000", "Profit rises by 30,000."]
+  })
+}
+
+test "output that nobody reads exits with 3" with scenarios {
+  with_tool(() => {
+    tool = start_command("evaluate -", piped_input: team.bytes, has_piped_output: true)
+    tool.close_output()
+    tool.close_input()
+    expect tool.wait_for_exit(1m) == 3
+    expect tool.stderr().starts_with("commission: output was lost: ")
   })
 }
