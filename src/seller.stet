@@ -60,6 +60,8 @@ const negligible_worth = 0.0001
 // enough. This tries efforts all along the range, and refines each one that beats its neighbors,
 // since the best peak may be a sharp one that looks lower from the efforts on either side.
 pub fn Seller.best_choice(self, curve: Curve) -> Choice {
+  claim @can_make(curve, result)
+
   idle = @choice(curve, 0.0)
   full = @choice(curve, 1.0)
   var best = preferred(idle, full)
@@ -67,6 +69,11 @@ pub fn Seller.best_choice(self, curve: Curve) -> Choice {
   @refine(curve, Bracket { low: idle, peak: idle, high: tried.after_low }, edit best)
   @refine(curve, Bracket { low: tried.before_high, peak: full, high: full }, edit best)
   best
+}
+
+// Whether the effort is in range, and really brings and costs what the choice says.
+spec fn Seller.can_make(self, curve: Curve, choice: Choice) -> Bool {
+  0.0 <= choice.effort <= 1.0 and identical(choice, @choice(curve, choice.effort))
 }
 
 fn preferred(first: Choice, second: Choice) -> Choice {
@@ -91,7 +98,11 @@ fn Seller.explore(
   halvings: Int,
   edit best: Choice,
 ) -> Tried {
+  proved require 0.0 <= low.effort <= 1.0, 0.0 <= high.effort <= 1.0, @can_make(curve, best)
   decreases max(halvings, 0)
+
+  claim @can_make(curve, best)
+  claim 0.0 <= result.after_low.effort <= 1.0 and 0.0 <= result.before_high.effort <= 1.0
 
   if halvings <= 0 or not may_beat(low, high, best) or not @is_too_wide(curve, low, high) {
     return Tried { after_low: high, before_high: low }
@@ -123,12 +134,22 @@ fn Seller.is_too_wide(self, curve: Curve, low: Choice, high: Choice) -> Bool {
 // An effort that may be near a peak, and those that were tried on either side of it.
 data Bracket { low: Choice, peak: Choice, high: Choice }
 
+spec fn Bracket.is_in_range(self) -> Bool {
+  0.0 <= @low.effort <= 1.0 and 0.0 <= @peak.effort <= 1.0 and 0.0 <= @high.effort <= 1.0
+}
+
 // Improves `best` with the top of the peak, if there's one in the bracket.
 fn Seller.refine(self, curve: Curve, start: Bracket, edit best: Choice) {
+  proved require start.is_in_range(), @can_make(curve, best)
+
+  claim @can_make(curve, best)
+
   if max(start.low.appeal(), start.high.appeal()) > start.peak.appeal() { return }
 
   var bracket = start
   for _ in 0..2 * max_halvings {
+    invariant bracket.is_in_range() and @can_make(curve, best)
+
     if not may_beat(bracket.low, bracket.high, best) { return }
     probe = @choice(curve, bracket.next_effort())
     best = preferred(best, probe)
