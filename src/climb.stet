@@ -32,10 +32,16 @@ pub fn climb(scenario: Scenario, take start: Candidate) -> Candidate {
 
     nearby = neighbors(scenario, current.plan).map(sketches => assess(scenario, sketches))
     best = nearby.max_by(candidate => candidate.profit) else return current
-    gain = best.profit - current.profit
-    if not (gain > max(0.01, 1e-6 * current.profit.abs())) { return current }
+    if not is_a_gain(current.profit, best.profit) { return current }
     current = best
   }
+}
+
+fn is_a_gain(before: F64, after: F64) -> Bool {
+  claim if result { before.ordered_bits() < after.ordered_bits() }
+
+  // The first test follows from the second, but makes the claim much quicker to prove.
+  after > before and after > before + max(0.01, 1e-6 * before.abs())
 }
 
 pub fn best_without_one_tier(scenario: Scenario, plan: Plan) -> Candidate? {
