@@ -26,11 +26,7 @@ pub fn evolve(scenario: Scenario, tier_count: Int, known: [Sketch], edit rng: Rn
     invariant population.size == i and have_tiers(population, tier_count)
 
     var sketches = if i % 4 == 0 { copy known.first_items(tier_count) } else { List<Sketch>() }
-    while sketches.size < tier_count {
-      invariant sketches.size <= tier_count
-
-      sketches.push(random_sketch(scenario, edit rng))
-    }
+    while sketches.size < tier_count { sketches.push(random_sketch(scenario, edit rng)) }
 
     population.push(member(scenario, sketches))
   }
@@ -41,8 +37,6 @@ pub fn evolve(scenario: Scenario, tier_count: Int, known: [Sketch], edit rng: Rn
     population.sort_by(each_member => -each_member.candidate.profit)
     if has_converged(population) { break }
     for i in 0..population_size {
-      invariant population.size == population_size and have_tiers(population, tier_count)
-
       child = member(scenario, offspring(scenario, population, i, edit rng))
       if child.candidate.profit >= population[i].candidate.profit { population[i] = child }
     }

@@ -31,7 +31,6 @@ proof fn commission_rises(plan: Plan, less: F64, more: F64) {
   curve = Curve.of(plan)
   low = curve.bends_below(less)
   high = curve.bends_below(more)
-  prove low <= high
   if low > 0 {
     bends_rise(plan, low - 1, min(low, curve.bends.size - 1))
     line_rises(curve.bends[low - 1], less, more)
@@ -42,11 +41,8 @@ proof fn commission_rises(plan: Plan, less: F64, more: F64) {
     line_rises(curve.bends[high - 1], more, more)
   }
 
-  if low < high {
-    bends_rise(plan, low, high - 1)
-    prove 0.0 <= curve.commission(less) <= curve.bends[low].commission
-    prove curve.bends[high - 1].commission <= curve.commission(more) <= 1e15
-  }
+  // In different tiers, the bends between the two amounts keep their commissions apart.
+  if low < high { bends_rise(plan, low, high - 1) }
 }
 
 spec fn Bend.is_in_range(self) -> Bool {
@@ -66,14 +62,13 @@ proof fn bends_rise(plan: Plan, low: Int, high: Int) {
   claim Curve.of(plan).bends[low].commission <= Curve.of(plan).bends[high].commission
 
   (lower, higher) = (plan.tiers[low], plan.tiers[high])
+
+  // Exact pay rises from one threshold to the next, and converting it to floats keeps that order.
   selling_more_never_lowers_pay(plan, lower.threshold, higher.threshold)
   commission_is_between_nothing_and_the_sale(plan, lower.threshold)
-  commission_is_between_nothing_and_the_sale(plan, higher.threshold)
   floats_rise(earned(plan, lower.threshold), earned(plan, higher.threshold))
   tier_is_in_range(lower)
   tier_is_in_range(higher)
-  prove Curve.of(plan).bends[low].follows(plan, low)
-  prove Curve.of(plan).bends[high].follows(plan, high)
 }
 
 type Units = Int where 0 <= it <= 10_000_000_000_000_000
@@ -104,11 +99,7 @@ proof fn commission_is_close(plan: Plan, sold: Amount) {
 
   curve = Curve.of(plan)
   reached = curve.bends_below(F64(sold))
-  commission_is_between_nothing_and_the_sale(plan, sold)
-  if reached < curve.bends.size {
-    prove curve.bends[reached].follows(plan, reached)
-    prove sold <= plan.tiers[reached].threshold
-  }
+  if reached < curve.bends.size { prove curve.bends[reached].follows(plan, reached) }
 
   if reached == 0 {
     only_base_pay_below_the_tiers(plan, sold)
@@ -116,15 +107,14 @@ proof fn commission_is_close(plan: Plan, sold: Amount) {
   }
 
   (bend, tier) = (curve.bends[reached - 1], plan.tiers[reached - 1])
-  prove bend.follows(plan, reached - 1)
-  prove tier.threshold <= sold
   pay_is_straight_inside_a_tier(plan, reached - 1, sold)
   commission_is_between_nothing_and_the_sale(plan, tier.threshold)
   line_is_close(bend, tier, earned(plan, tier.threshold), sold, earned(plan, sold))
   if reached < curve.bends.size {
     next = plan.tiers[reached].threshold
+
+    // Exact pay hasn't passed the next bend's, so stopping there can't take the float far from it.
     selling_more_never_lowers_pay(plan, sold, next)
-    commission_is_between_nothing_and_the_sale(plan, next)
     floats_rise(earned(plan, sold), earned(plan, next))
     lower_is_close(
       bend.commission_at(F64(sold)),
