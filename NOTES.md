@@ -18,7 +18,7 @@
 ## Other rules that a user would notice
 - A type whose best outcome equals its outside offer, to the cent, stays.
 - A type whose effort equals the coasting line, to a hundredth of a percent, isn't coasting.
-- A type that's torn between two efforts gives the lower one. Going from no effort to full effort has to gain it more than a tenth of a cent, and a smaller rise in proportion.
+- A type that's torn between two efforts gives the lower one. It's torn if the extra effort gains it no more than a tenth of a cent over the whole range of effort, or a share of that over part of it.
 - A type that leaves isn't paid or replaced, and isn't counted in the spread of pay. In JSON it has no `pay_spread`, and nor does a team that everyone leaves.
 - The starting plan has to follow all of the scenario's rules, for `evaluate` as well as `search`.
 - An unknown field in a scenario is refused, so that a misspelling can't go unnoticed.

@@ -33,7 +33,7 @@ Tests a commission plan before you announce it. You describe made-up types of sa
 
 A row's sales and pay are the means for one person, and p10 and p90 are percentiles of pay. "Over offer" is how much better the job is than the type's outside offer. The most profitable plan often leaves a type almost nothing there, so raise its offer if you want a safety margin.
 
-`-` in place of a file reads standard input. The exit code is 1 for a mistake in the scenario, 2 for a wrong option or an unreadable file, and 3 if output was lost.
+`-` in place of a file reads standard input. The exit code is 1 for a mistake in the scenario, 2 for a wrong option or an unreadable file, and 3 if output was lost, as to a full disk or a closed pipe.
 
 ## The scenario
 [examples/team.json](examples/team.json) is a whole one. Amounts are whole numbers from 0 to 10¹², all for the same period. Percentages run from 0 to 100, with up to two decimal places. A field with no default is required.
@@ -64,19 +64,23 @@ A row's sales and pay are the means for one person, and p10 and p90 are percenti
 ## How it works
 An effort's worth is the sure pay that the person would like as much as their uncertain pay, `-T ln E[exp(-pay / T)]` for a risk tolerance T, less the effort's cost. Each type picks the effort that's worth most, and leaves if even that is worth less than its offer. Profit is the margin on the mean sales of those who stay, less their mean pay.
 
-The search adds one tier at a time, using differential evolution and then small moves. **It can miss the best plan.** On 16 random teams, most runs came within 0.1% of the best profit that any run found, and the worst fell 2.2% short. Try other seeds, or more tries, before you settle. On four cores the example takes about 4 seconds, or 30 with six tiers allowed, or three minutes with no practical limit on tiers.
+The search adds one tier at a time, using differential evolution and then small moves. **It can miss the best plan.** On 16 random teams, most runs came within 0.1% of the best profit that any run found, and the worst fell 2.2% short. On another team, one seed in eight fell 3.5% short. Try other seeds, or more tries, before you settle. On four cores the example takes about 4 seconds, or 30 with six tiers allowed, or three minutes with no practical limit on tiers.
 
 ## What's proved, and what's only tested
 Proved:
-- Selling more never lowers pay. Pay is exactly the base plus each tier's rate on the sales inside it, and commission is never negative or more than the sales.
-- A scenario is accepted only if its plan follows its rules, including the number of tiers. The plan that the search returns follows them too, and has the same base pay.
-- The search returns your own plan unless it has one whose forecast profit is higher. It makes that comparison at the end of every search.
-- A type leaves exactly when the worth of the effort that was found for it, to the cent, is below its outside offer. Its sales and pay are then zero.
+- **Selling more never lowers pay.** Pay is exactly the base plus each tier's rate on the sales inside it, and commission is never negative or more than the sales.
+- **Effort and profit are worked out from the same plan.** Its floating-point form has the plan's thresholds, rates and pay at each threshold. When sales are certain, that form never pays less for more, and at any whole amount up to 10¹² it's within half a cent of the exact pay. For uncertain sales, both are only tested.
+- **Every plan that's reported follows the scenario's rules.** Its thresholds are strictly increasing whole amounts, and it has no more tiers than allowed. The search keeps the base pay. That a valid scenario is accepted, and read as it was written, is only tested.
+- **The search returns your own plan unless it has one whose forecast profit is higher.** It makes that comparison at the end of every search.
+- **The search always ends with a plan.** No check on a threshold, an index or a sum can stop it, or stop the report. The proof doesn't cover running out of memory or stack, or say how long a search takes.
+- **A type leaves exactly when the effort that was found for it is worth less than its offer,** to the cent. Otherwise it coasts exactly when that effort, to a hundredth of a percent, is below the line. That effort is between none and full, but that it's the best one is only tested.
+- **A type that leaves brings in nothing.** Its row has no sales, pay or spread. The team's sales and pay are the sums over those who stay, profit is the margin on those sales less that pay, and the spread of pay is taken over just those people.
+- **What's printed is made from those figures,** rounded to cents, and a type that leaves has dashes for them in the table. The rest of the tables' text, and the JSON's, is only tested.
 
-Checked at run time: every plan's thresholds are strictly increasing whole amounts, and every number in a scenario is in its range.
+Checked at run time, as a scenario is read: its thresholds are strictly increasing whole amounts, every number is in its range, and its plan follows its rules.
 
 Only tested:
-- The integrals and the percentiles, against sums over thin slices, a simulation and a separate model in Python.
-- That the effort that's found is the best one, against trying 513 levels.
-- The team's totals, including that a type that leaves adds nothing to them, and the printed reports.
-- How good the search is, against known best profits, and against trying every plan on small grids.
+- The integrals and the percentiles, against sums over thin slices, a simulation and a separate model in Python. The proofs above take their answers as given.
+- That the effort that's found is the best one. With certain sales, its worth is within a fifth of a cent of what calculus gives, even at caps and narrow bonuses. With uncertain sales, it's set against 513 even levels, and against random ones near each threshold. Offers and coasting lines are tried where the best effort only just meets them.
+- The tables, by reading them back, and the options and exit codes.
+- How good the search is. It's set against every plan on small grids, against best profits that are known by reasoning, and against the best plans known for mixed teams on fine grids. On the example it has to come within 0.5% of the best known.
