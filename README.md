@@ -72,10 +72,10 @@ Proved:
 - **Effort and profit are worked out from the same plan.** Its floating-point form has the plan's thresholds, rates and pay at each threshold. When sales are certain, that form never pays less for more, and at any whole amount up to 10¹² it's within half a cent of the exact pay. For uncertain sales, both are only tested.
 - **Every plan that's reported follows the scenario's rules.** Its thresholds are strictly increasing whole amounts, and it has no more tiers than allowed. The search keeps the base pay. That a valid scenario is accepted, and read as it was written, is only tested.
 - **The search returns your own plan unless it has one whose forecast profit is higher.** It makes that comparison at the end of every search.
-- **The search always ends with a plan.** No check on a threshold, an index or a sum can stop it, or stop the report. The proof doesn't cover running out of memory or stack, or say how long a search takes.
+- **The search always ends with a plan.** No check on a threshold, an index or a sum can stop it, or stop its tables from being made. The proof doesn't cover running out of memory or stack, or say how long a search takes.
 - **A type leaves exactly when the effort that was found for it is worth less than its offer,** to the cent. Otherwise it coasts exactly when that effort, to a hundredth of a percent, is below the line. That effort is between none and full, but that it's the best one is only tested.
 - **A type that leaves brings in nothing.** Its row has no sales, pay or spread. The team's sales and pay are the sums over those who stay, profit is the margin on those sales less that pay, and the spread of pay is taken over just those people.
-- **What's printed is made from those figures,** rounded to cents, and a type that leaves has dashes for them in the table. The rest of the tables' text, and the JSON's, is only tested.
+- **The report that's printed is made from those figures,** for the scenario that was read, and a type that leaves has dashes in its row. How the figures are written out, in the tables and in JSON, is only tested.
 
 Checked at run time, as a scenario is read: its thresholds are strictly increasing whole amounts, every number is in its range, and its plan follows its rules.
 

@@ -27,6 +27,21 @@ Options is cli.Cli { command as "COMMAND" }
 fn read_scenario(path: Path?) -> Scenario { parse(io.reader_or_stdin(path).read_all()) }
 
 fn run(options: Options) -> Text {
+  claim before evaluate(scenario, _) {
+    any parse returned given { identical(scenario, given) }
+  }
+
+  claim before search(scenario, _, _) {
+    any parse returned given { identical(scenario, given) }
+  }
+
+  claim if succeeds {
+    match options.command {
+      :evaluate(_) => any evaluate returned text { result == text }
+      :search(_, _) => any search returned text { result == text }
+    }
+  }
+
   match options.command {
     :evaluate(file) => evaluate(read_scenario(file.path()), options.json)
     :search(file, tuning) => search(read_scenario(file.path()), tuning, options.json)
