@@ -97,3 +97,41 @@ test "on a grid that's small enough to list, the search finds the best plan of a
   best = best_profit_of_all(scenario)
   expect search(scenario, Tuning {}).profit.is_near(best, 1e-4 * best.abs())
 }
+
+// Checks that the default search earns nearly as much as a plan that's known to earn `profit`.
+fn expect_to_match(scenario: Scenario, tier: Tier, profit: F64) {
+  known = Plan { ..scenario.plan, tiers: [tier] }
+  expect scenario.rules.breach(known) is none
+  expect forecast(scenario, known).profit.is_near(profit, 0.01)
+  expect search(scenario, Tuning {}).profit >= 0.99 * profit
+}
+
+test "a type that's only just worth its offer is kept" {
+  seller = Seller { ..textbook_seller(), headcount: 100, outside_offer: 209_000 }
+  expect_to_match(scenario_with([seller]), Tier { threshold: 124_000, rate: 25 }, 100_000.0)
+}
+
+test "effort that's only just worth its cost is bought" {
+  seller = Seller {
+    ..textbook_seller(),
+    headcount: 100,
+    sales_at_no_effort: 900_000,
+    full_effort_cost: 24_500,
+    cost_steepness: 1.0,
+  }
+
+  scenario = Scenario { ..scenario_with([seller]), plan: Plan { base_pay: 225_000 } }
+  expect_to_match(scenario, Tier { threshold: 901_999, rate: 25 }, 49_975.0)
+}
+
+test "commission is offered even if the lowest rate that's allowed is far above the margin" {
+  seller = Seller { ..textbook_seller(), full_effort_cost: 4000 }
+  scenario = Scenario {
+    ..scenario_with([seller]),
+    margin: 2,
+    rules: Rules { max_tiers: 2, rate_step: 10 },
+    plan: Plan { base_pay: 0 },
+  }
+
+  expect_to_match(scenario, Tier { threshold: 959_999, rate: 10 }, 15_999.9)
+}
