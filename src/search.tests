@@ -135,3 +135,64 @@ test "commission is offered even if the lowest rate that's allowed is far above 
 
   expect_to_match(scenario, Tier { threshold: 959_999, rate: 10 }, 15_999.9)
 }
+
+// What makes it hard to earn more than by paying no commission.
+type Obstacle = high_offer | costly_effort | coarse_rates
+
+// Draws a type with certain sales, and the tier that buys its best effort for just its cost and its
+// offer. That tier is the best plan there is, but gains as little as 0.1% of the margin on the
+// sales.
+fn scenario_and_best_tier(obstacle: Obstacle, edit rng: Rng) -> (Scenario, Tier) {
+  margin = rng.between(2, if obstacle is :coarse_rates { 5 } else { 60 })
+  rate = if obstacle is :coarse_rates { 25 } else { margin }
+  idle = rng.between(0, 15) * 100_000
+  added = rng.between(1, 15) * 100_000
+  gain = (idle + added) * margin * rng.between(10, 50) / 1_000_000
+
+  // Full effort is best, since its cost never grows faster than the margin on its sales.
+  steepness = if obstacle is :high_offer { rng.between(1, 3) } else { 1 }
+  cost = match obstacle {
+    :costly_effort => added * margin / 100 - gain
+    :high_offer | :coarse_rates => added * margin * rng.between(20, 60) / 10_000 / steepness
+  }
+
+  (offer, base_pay) = match obstacle {
+    :high_offer => {
+      high = (idle + added) * margin / 100 - cost - gain
+      (high, rng.between(0, high))
+    }
+    :costly_effort | :coarse_rates => (0, idle * margin / 100)
+  }
+
+  seller = Seller {
+    ..textbook_seller(),
+    sales_at_no_effort: idle,
+    sales_at_full_effort: idle + added,
+    full_effort_cost: cost,
+    cost_steepness: F64(steepness),
+    outside_offer: offer,
+  }
+
+  rules = Rules {
+    max_tiers: rng.between(1, 3),
+    rate_step: if obstacle is :coarse_rates { 25 } else { 0.01 },
+  }
+
+  commission = cost + max(offer - base_pay, 0) + 1
+  (
+    Scenario { margin: Hundredths(margin), rules, plan: Plan { base_pay }, sellers: [seller] },
+    Tier { threshold: idle + added - (commission * 100).ceil_div(rate), rate: Hundredths(rate) },
+  )
+}
+
+test "however few plans beat paying no commission, the search finds nearly all of the gain" {
+  set_time_limit(120s)
+  obstacle = each(Obstacle.all)
+  var rng = random.new(each(0..25))
+  (scenario, tier) = scenario_and_best_tier(obstacle, edit rng)
+
+  without = forecast(scenario, scenario.plan).profit
+  gain = forecast(scenario, Plan { ..scenario.plan, tiers: [tier] }).profit - without
+  expect gain > 0.0
+  expect search(scenario, Tuning {}).profit - without >= 0.95 * gain
+}
