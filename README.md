@@ -64,7 +64,11 @@ A row's sales and pay are the means for one person, and p10 and p90 are percenti
 ## How it works
 An effort's worth is the sure pay that the person would like as much as their uncertain pay, `-T ln E[exp(-pay / T)]` for a risk tolerance T, less the effort's cost. Each type picks the effort that's worth most, and leaves if even that is worth less than its offer. Profit is the margin on the mean sales of those who stay, less their mean pay.
 
-The search adds one tier at a time, using differential evolution and then small moves. **It can miss the best plan.** On 16 random teams, most runs came within 0.1% of the best profit that any run found, and the worst fell 2.2% short. On another team, one seed in eight fell 3.5% short. Try other seeds, or more tries, before you settle. On four cores the example takes about 4 seconds, or 30 with six tiers allowed, or three minutes with no practical limit on tiers.
+The search adds one tier at a time, using differential evolution and then small moves. If its best plan so far loses a type that could be profitable, or gets little effort from it, it makes half as many tries again among just the plans that keep that type working.
+
+**It can miss the best plan.** Of 48 runs on 16 random teams, all but one came within 0.1% of the best profit that any run found, and that one fell 5.9% short. It's less reliable when a type is only just worth its pay, or the steps are coarse. Of 618 runs on such teams, 14 fell more than 1% short, 7 of those more than 10%, and one found no profit at all. Try other seeds, or more tries, before you settle.
+
+On four cores the example takes about 5 seconds, or 30 with six tiers allowed, or two or three minutes with no practical limit on tiers.
 
 ## What's proved, and what's only tested
 Proved:
@@ -83,4 +87,4 @@ Only tested:
 - The integrals and the percentiles, against sums over thin slices, a simulation and a separate model in Python. The proofs above take their answers as given.
 - That the effort that's found is the best one. With certain sales, its worth is within a fifth of a cent of what calculus gives, even at caps and narrow bonuses. With uncertain sales, it's set against 513 even levels, and against random ones near each threshold. Offers and coasting lines are tried where the best effort only just meets them.
 - The tables, by reading them back, and the options and exit codes.
-- How good the search is. It's set against every plan on small grids, against best profits that are known by reasoning, and against the best plans known for mixed teams on fine grids. On the example it has to come within 0.5% of the best known.
+- How good the search is. It's set against every plan on small grids, against best profits that are known by reasoning, even where hardly any plan beats paying no commission, and against the best plans known for mixed teams on fine grids. On the example it has to come within 0.5% of the best known.

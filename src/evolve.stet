@@ -4,11 +4,14 @@
 // run along one. Moving a single threshold or rate falls off it, but the differences between good
 // plans point along it.
 import random { Rng }
-import ./climb { Candidate, assess }
+import ./climb { Candidate }
+import ./forecast { forecast }
+import ./goal { Goal }
 import ./rules { Sketch }
 import ./scenario { Scenario }
 
-data Member { sketches: List<Sketch>, candidate: Candidate }
+// The score is the profit, or lower than any profit if the plan misses the goal.
+data Member { sketches: List<Sketch>, candidate: Candidate, score: F64 }
 
 const population_size = 40
 const generations_per_tier = 150
@@ -17,32 +20,40 @@ const generations_per_tier = 150
 const max_tiers_with_generations = 3
 const crossover_chance = 0.9
 
-// A quarter of the population starts from as many of the `known` tiers as fit.
-pub fn evolve(scenario: Scenario, tier_count: Int, known: [Sketch], edit rng: Rng) -> Candidate {
+// A quarter of the population starts from as many of the `known` tiers as fit. With a goal, any
+// plan that meets it is preferred to any that doesn't, even at a loss.
+pub fn evolve(
+  scenario: Scenario,
+  tier_count: Int,
+  known: [Sketch],
+  goal: Goal?,
+  edit rng: Rng,
+) -> Candidate {
   require tier_count >= 1
+  require if goal is some(aim) { aim.seller_index < scenario.sellers.size }
 
   var population = List<Member>()
   for i in 0..population_size {
     invariant population.size == i and have_tiers(population, tier_count)
 
     var sketches = if i % 4 == 0 { copy known.first_items(tier_count) } else { List<Sketch>() }
-    while sketches.size < tier_count { sketches.push(random_sketch(scenario, edit rng)) }
+    while sketches.size < tier_count { sketches.push(random_sketch(scenario, goal, edit rng)) }
 
-    population.push(member(scenario, sketches))
+    population.push(member(scenario, sketches, goal))
   }
 
   for _ in 0..generations_per_tier * min(tier_count, max_tiers_with_generations) {
     invariant population.size == population_size and have_tiers(population, tier_count)
 
-    population.sort_by(each_member => -each_member.candidate.profit)
+    population.sort_by(each_member => -each_member.score)
     if has_converged(population) { break }
     for i in 0..population_size {
-      child = member(scenario, offspring(scenario, population, i, edit rng))
-      if child.candidate.profit >= population[i].candidate.profit { population[i] = child }
+      child = member(scenario, offspring(scenario, population, i, edit rng), goal)
+      if child.score >= population[i].score { population[i] = child }
     }
   }
 
-  best = population.max_by(each_member => each_member.candidate.profit) else panic("it has members")
+  best = population.max_by(each_member => each_member.score) else panic("it has members")
   best.candidate
 }
 
@@ -51,12 +62,18 @@ spec fn have_tiers(population: [Member], count: Int) -> Bool {
 }
 
 // Sorting the tiers means that the same position plays a similar part in every member.
-fn member(scenario: Scenario, sketches: [Sketch]) -> Member {
+fn member(scenario: Scenario, sketches: [Sketch], goal: Goal?) -> Member {
+  require if goal is some(aim) { aim.seller_index < scenario.sellers.size }
+
   claim result.sketches.size == sketches.size
 
+  plan = scenario.rules.fit(scenario.plan.base_pay, sketches)
+  team = forecast(scenario, plan)
+  misses_goal = goal is some(aim) and not aim.is_met(team)
   Member {
     sketches: sketches.sorted_by(sketch => sketch.threshold),
-    candidate: assess(scenario, sketches),
+    candidate: Candidate { plan, profit: team.profit },
+    score: if misses_goal { F64.min_value() } else { team.profit },
   }
 }
 
@@ -64,15 +81,17 @@ fn member(scenario: Scenario, sketches: [Sketch]) -> Member {
 fn has_converged(population: [Member]) -> Bool {
   require population.size == population_size
 
-  best = population[0].candidate.profit
-  best - population[population_size / 2].candidate.profit <= 1e-5 * best.abs()
+  best = population[0].score
+  best - population[population_size / 2].score <= 1e-5 * best.abs()
 }
 
 // Types may sell very different amounts, so a threshold is drawn from the range of one of them.
 // Low rates are likelier, since most good ones are below the margin. Offspring can go higher.
-fn random_sketch(scenario: Scenario, edit rng: Rng) -> Sketch {
+// Meeting a goal may take any rate, as when the lowest one that's allowed is far above the margin.
+fn random_sketch(scenario: Scenario, goal: Goal?, edit rng: Rng) -> Sketch {
   sales = scenario.sellers[rng.below(scenario.sellers.size)].sales(1.0)
-  top_rate = min(F64(scenario.rules.max_rate), 2.0 * F64(scenario.margin))
+  max_rate = F64(scenario.rules.max_rate)
+  top_rate = if goal is none { min(max_rate, 2.0 * F64(scenario.margin)) } else { max_rate }
   Sketch {
     threshold: rng.float() * (sales.median + 2.0 * sales.deviation),
     rate: rng.float().powi(2) * top_rate,

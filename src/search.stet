@@ -5,6 +5,7 @@ import random { Rng }
 import ./climb { Candidate, assess, best_without_one_tier, climb }
 import ./evolve { evolve }
 import ./forecast { forecast }
+import ./goal { missed_goals }
 import ./plan { Plan }
 import ./rules { Sketch, sketch_of }
 import ./scenario { Scenario }
@@ -66,7 +67,8 @@ fn simplify(scenario: Scenario, take start: Candidate) -> Candidate {
   }
 }
 
-// Half of the tries build on the best plan so far, and half start afresh.
+// Half of the tries build on the best plan so far, and half start afresh. If the best of them gets
+// too little from some types, half as many again are shared out among those types' goals.
 fn best_of_tries(
   scenario: Scenario,
   tier_count: Int,
@@ -77,12 +79,26 @@ fn best_of_tries(
   require tier_count >= 1
 
   seed = rng.next()
-  found = parallel.filled_by(tries, index => {
+  var found = parallel.filled_by(tries, index => {
     var stream = random.stream(seed, index)
     known = if index % 2 == 0 { sketch_of(so_far) } else { List<Sketch>() }
-    climb(scenario, evolve(scenario, tier_count, known, edit stream))
+    climb(scenario, evolve(scenario, tier_count, known, none, edit stream))
   })
 
-  best = found.max_by(candidate => candidate.profit) else panic("there's at least one try")
-  simplify(scenario, best)
+  goals = missed_goals(scenario, most_profitable(found).plan)
+  if not goals.is_empty() {
+    found.append(parallel.filled_by(tries.ceil_div(2), index => {
+      var stream = random.stream(seed, tries + index)
+      goal = goals[index % goals.size]
+      climb(scenario, evolve(scenario, tier_count, sketch_of(so_far), goal, edit stream))
+    }))
+  }
+
+  simplify(scenario, most_profitable(found))
+}
+
+fn most_profitable(found: [Candidate]) -> Candidate {
+  require not found.is_empty()
+
+  found.max_by(candidate => candidate.profit) else panic("there's at least one try")
 }

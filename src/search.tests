@@ -136,6 +136,25 @@ test "commission is offered even if the lowest rate that's allowed is far above 
   expect_to_match(scenario, Tier { threshold: 959_999, rate: 10 }, 15_999.9)
 }
 
+test "a little effort is bought from someone who dislikes risk too much to give more" {
+  seller = Seller {
+    ..textbook_seller(),
+    sales_at_no_effort: 0,
+    sales_at_full_effort: 1_500_000,
+    uncertainty: 20,
+    full_effort_cost: 873_000,
+    cost_steepness: 1.0,
+    risk_tolerance: 225_000,
+  }
+
+  rules = Rules { max_tiers: 1 }
+  scenario = Scenario { margin: 60, rules, plan: Plan { base_pay: 0 }, sellers: [seller] }
+
+  // At a flat rate of r, the best median is 225,000 * (r - 0.582) / (0.2 r)², and each sale leaves
+  // the company 0.6 - r.
+  expect_to_match(scenario, Tier { threshold: 0, rate: 59.09 }, 1304.75)
+}
+
 // What makes it hard to earn more than by paying no commission.
 type Obstacle = high_offer | costly_effort | coarse_rates
 

@@ -1,0 +1,35 @@
+import ./samples {
+  PlanSample, SellerSample, flat_rate, plan_from, scenario_with, seller_from, textbook_seller,
+}
+
+// For the whole margin of 25%, the textbook type would give full effort, which creates 210,000.
+fn goals_at(plan: Plan, take sellers: List<Seller>) -> List<Int> {
+  missed_goals(scenario_with(sellers), plan).map(goal => goal.seller_index)
+}
+
+test "a goal is missed by leaving, or by giving under half the effort that the margin buys" {
+  expect goals_at(flat_rate(5.1), [textbook_seller()]) == []
+  expect goals_at(flat_rate(4.9), [textbook_seller()]) == [0]
+  expect goals_at(flat_rate(5.1), [Seller { ..textbook_seller(), outside_offer: 209_999 }]) == [0]
+}
+
+test "the type that could add most comes first, and one that no plan profits from is left out" {
+  team: List<Seller> = [
+    Seller { ..textbook_seller(), outside_offer: 200_000 },
+    Seller { ..textbook_seller(), outside_offer: 210_001 },
+    Seller { ..textbook_seller(), outside_offer: 209_000, headcount: 11 },
+  ]
+  expect goals_at(flat_rate(5), team) == [2, 0]
+}
+
+test "no plan earns more than the ceiling from someone who stays" (
+  plan: PlanSample,
+  sample: SellerSample,
+) {
+  seller = Seller { ..seller_from(sample), headcount: 1 }
+  scenario = scenario_with([seller])
+  team = forecast(scenario, plan_from(plan))
+  if team.responses[0].verdict is not :leaves {
+    expect team.profit <= profit_ceiling(scenario, seller) + 0.01
+  }
+}
