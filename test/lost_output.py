@@ -1,5 +1,5 @@
 #!/usr/bin/env python3
-"""Checks that the built program exits with 3 when a real pipe or device won't take its report."""
+"""Checks that the built program exits with 3 when a real pipe or device won't take its text."""
 import json
 import os
 import subprocess
@@ -17,8 +17,8 @@ if os.path.exists("/dev/full"):
     outputs["a full disk"] = os.open("/dev/full", os.O_WRONLY)
 
 for name, output in outputs.items():
-    for command in ["evaluate", "search"]:
-        result = subprocess.run([os.environ["PROGRAM"], command, "-"], stdout=output,
+    for command in ["evaluate -", "search -", "--help", "search --help"]:
+        result = subprocess.run([os.environ["PROGRAM"], *command.split()], stdout=output,
                                 stderr=subprocess.PIPE, input=json.dumps(SCENARIO).encode())
         assert result.returncode == 3, (name, result)
         assert result.stderr.startswith(b"commission: output was lost: "), (name, result)
