@@ -84,6 +84,10 @@ fn json_text<T: Json>(value: T) -> Text { json.pretty(json.encode(value)) + "\n"
 
 fn main() -> u8 {
   claim never uses files except [files.read]
+
+  // Success means that the output was written, and only by a call that notices if it's lost.
+  claim Console.print never called and Console.line never called
+  claim if result == 0 { io.write_stdout returned _ }
   claim if result == 0 and run called {
     any run returned output { io.printed() == output.bytes }
   }
