@@ -92,7 +92,14 @@ fn main() -> u8 {
     any run returned output { io.printed() == output.bytes }
   }
 
-  options = cli.read<Options>("commission") catch e { return cli.report(e) }
+  options = cli.read<Options>("commission", prints_help: false) catch e {
+    if e.reason is :help {
+      return print(e.help.map(line => "{line.unquoted()}\n").join(""))
+    }
+
+    return cli.report(e)
+  }
+
   output = run(options) catch e {
     return match e {
       Invalid(invalid) => io.report(1, "commission: {system.unquoted_line(invalid.reason)}")
@@ -100,6 +107,11 @@ fn main() -> u8 {
     }
   }
 
+  print(output)
+}
+
+// Returns the exit code.
+fn print(output: Str) -> u8 {
   // Unlike a buffered print, this reports a closed pipe, and doesn't end the program by itself.
   io.write_stdout(output) catch e { return io.report(3, "commission: output was lost: {e}") }
 

@@ -150,3 +150,15 @@ test "output that nobody reads exits with 3" with scenarios {
     expect tool.stderr().starts_with("commission: output was lost: ")
   })
 }
+
+test "--help prints the usage of the command that it follows" with scenarios {
+  (arguments, usage) = each(
+    ("--help", "usage: commission [options] COMMAND\n"),
+    ("search -h", "usage: commission search [options] SCENARIO\n"),
+  )
+  with_tool(() => {
+    result = run_command(arguments)
+    expect (result.exit_code, result.stderr) == (0, "")
+    expect result.stdout.starts_with(usage) and result.stdout.ends_with("\n  -h, --help\n")
+  })
+}
