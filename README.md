@@ -31,7 +31,7 @@ Tests a commission plan before you announce it. You describe made-up types of sa
     Would coast: Veteran
     Would quit: nobody
 
-A row's sales and pay are the means for one person, and p10 and p90 are percentiles of pay. "Over offer" is how much better the job is than the type's outside offer. The most profitable plan often leaves a type almost nothing there, so raise its offer if you want a safety margin.
+A row's sales and pay are the means for one person, and p10 and p90 are percentiles of pay. "Over offer" is how much better the job is than the type's outside offer. The most profitable plan often leaves a type almost nothing there, so raise its offer if you want a safety margin. The plan may also only just repay a type's effort, which the report doesn't show, so try it with slightly higher costs too.
 
 `-` in place of a file reads standard input. The exit code is 1 for a mistake in the scenario, 2 for a wrong option or an unreadable file, and 3 if output was lost, as to a full disk or a closed pipe.
 
@@ -79,12 +79,14 @@ Proved:
 - **The search always ends with a plan.** No check on a threshold, an index or a sum can stop it, or stop its tables from being made. The proof doesn't cover running out of memory or stack, or say how long a search takes.
 - **A type leaves exactly when the effort that was found for it is worth less than its offer,** to the cent. Otherwise it coasts exactly when that effort, to a hundredth of a percent, is below the line. That effort is between none and full, but that it's the best one is only tested.
 - **A type that leaves brings in nothing.** Its row has no sales, pay or spread. The team's sales and pay are the sums over those who stay, profit is the margin on those sales less that pay, and the spread of pay is taken over just those people.
-- **The report that's printed is made from those figures,** for the scenario that was read, and a type that leaves has dashes in its row. How the figures are written out, in the tables and in JSON, is only tested.
+- **The report that's printed is made from those figures,** for the scenario that was read. What the tables and the JSON show of them is only tested, including the dashes for a type that leaves.
+- **Exit code 0 means that the output was written.**
 
 Checked at run time, as a scenario is read: its thresholds are strictly increasing whole amounts, every number is in its range, and its plan follows its rules.
 
 Only tested:
+- The formulas for an effort's sales, cost and worth, and its rounding to a hundredth of a percent. The proofs above use them as definitions.
 - The integrals and the percentiles, against sums over thin slices, a simulation and a separate model in Python. The proofs above take their answers as given.
 - That the effort that's found is the best one. With certain sales, its worth is within a fifth of a cent of what calculus gives, even at caps and narrow bonuses. With uncertain sales, it's set against 513 even levels, and against random ones near each threshold. Offers and coasting lines are tried where the best effort only just meets them.
-- The tables, by reading them back, and the options and exit codes.
+- The tables, by reading them back, and the options and the other exit codes.
 - How good the search is. It's set against every plan on small grids, against best profits that are known by reasoning, even where hardly any plan beats paying no commission, and against the best plans known for mixed teams on fine grids. On the example it has to come within 0.5% of the best known.
