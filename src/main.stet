@@ -87,6 +87,7 @@ fn main() -> u8 {
 
   // Success means that the output was written, and only by a call that notices if it's lost.
   claim Console.print never called and Console.line never called
+  claim Exit.quit never called
   claim if result == 0 { io.write_stdout returned _ }
   claim if result == 0 and run called {
     any run returned output { io.printed() == output.bytes }
