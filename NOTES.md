@@ -22,7 +22,7 @@
 - A type whose effort equals the coasting line, to a hundredth of a percent, isn't coasting.
 - A type that's torn between two efforts gives the lower one. It's torn if the extra effort gains it no more than a tenth of a cent over the whole range of effort, or a share of that over part of it.
 - A type that leaves isn't paid or replaced, and isn't counted in the spread of pay. In JSON it has no `pay_spread`, and nor does a team that everyone leaves.
-- A percentile of pay is the pay at that percentile of sales, to the nearest whole amount of sales. So it's coarse if amounts are given in thousands or millions. If it falls in a gap between two types, it's toward the lower one.
+- A percentile of pay is the pay at that percentile of sales, to the nearest whole amount of sales. So it's coarse if amounts are given in thousands or millions. If it falls exactly between two types whose sales are certain, it's the lower one's pay.
 - The starting plan has to follow all of the scenario's rules, for `evaluate` as well as `search`.
 - An unknown field in a scenario is refused, so that a misspelling can't go unnoticed.
 - The search keeps a tier only if it adds more than 0.01% to profit, and stops adding tiers once two in a row don't. If it can't beat the starting plan, that's returned as it was written.
