@@ -1,20 +1,41 @@
 // Everything that an analyst describes, and reading it from JSON.
 import json { Json }
-import ./plan { Percent, Plan }
+import ./plan { Hundredths, Percent, Plan }
 import ./rules { Rules }
 import ./seller { Seller }
+import ./what_if { WhatIf }
 
 pub type Sellers = List<Seller> where not it.is_empty(), "needs at least one type"
 
+// One way that the team may turn out.
+pub data Case { name: Text, chance: Percent, sellers: Sellers }
+
+pub type WhatIfCases = List<Case> where total_chance(it) <= 100
+
 pub data Scenario {
   margin: Percent,  // The share of sales that the company keeps, before it pays the salespeople.
-  coasting_below: Percent = 25,
+  coasting_below: Percent = default_coasting_below,
   rules: Rules,
   plan: Plan,
   sellers: Sellers,
+  what_ifs: WhatIfCases = [],
 }
 
-Scenario is Json {
+const default_coasting_below: Percent = 25
+
+fn total_chance(cases: [Case]) -> Hundredths { cases.sum(case => case.chance) }
+
+// A scenario as it's written, where a what-if lists its changes and not the team that they lead to.
+data Written {
+  margin: Percent,
+  coasting_below: Percent = default_coasting_below,
+  rules: Rules,
+  plan: Plan,
+  sellers: Sellers,
+  what_ifs: List<WhatIf> = [],
+}
+
+Written is Json {
   margin as "margin_percent"
   coasting_below as "coasting_below_percent"
   sellers as "types"
@@ -25,19 +46,49 @@ pub data Invalid { reason: Text }
 pub fn parse(source: [u8]) -> Scenario {
   claim if succeeds { result.rules.allows(result.plan) }
 
-  scenario = json.decode_strict<Scenario>(source) catch e { fail Invalid { reason: "{e}" } }
-  if scenario.rules.breach(scenario.plan) is some(breach) {
-    fail Invalid { reason: "the plan {breach.message}" }
+  written = json.decode_strict<Written>(source) catch e { fail Invalid { reason: "{e}" } }
+  Written { margin, coasting_below, rules, plan, sellers, what_ifs } = take written
+  if rules.breach(plan) is some(breach) { fail Invalid { reason: "the plan {breach.message}" } }
+
+  refuse_repeats("types", sellers.map(seller => seller.name))
+  refuse_repeats("what-ifs", what_ifs.map(what_if => what_if.name))
+  cases = WhatIfCases.of(what_ifs.map(what_if => case_of(what_if, sellers)))
+    else fail Invalid { reason: "the what-ifs' chances total more than 100" }
+
+  Scenario { margin, coasting_below, rules, plan, sellers, what_ifs: cases }
+}
+
+fn refuse_repeats(kind: Str, names: [Text]) {
+  var seen = Set<Text>()
+  for name in names {
+    if seen.has(name) { fail Invalid { reason: "two {kind} are named \"{name}\"" } }
+    seen.add(name)
+  }
+}
+
+fn case_of(what_if: WhatIf, described: Sellers) -> Case {
+  claim if succeeds {
+    (result.name, result.chance) == (what_if.name, what_if.chance)
+      and result.sellers.size == described.size
+      and every i, seller in result.sellers { what_if.turns(described[i], seller) }
   }
 
-  var names = Set<Text>()
-  for seller in scenario.sellers {
-    if names.has(seller.name) {
-      fail Invalid { reason: "two types are named \"{seller.name}\"" }
+  subject = "the what-if \"{what_if.name}\""
+  known = Set<Text>.of(described.map(seller => seller.name))
+  named = if what_if.types is some(names) { Set.of(names) } else { Set<Text>() }
+  for name in named {
+    if not known.has(name) {
+      fail Invalid { reason: "{subject} names an unknown type, \"{name}\"" }
     }
-
-    names.add(seller.name)
   }
 
-  scenario
+  var sellers = described
+  for edit seller in sellers {
+    if what_if.types is not none and not named.has(seller.name) { continue }
+    seller = what_if.changes.apply(seller) catch e {
+      fail Invalid { reason: "{subject} gives the type \"{seller.name}\" {e.message}" }
+    }
+  }
+
+  Case { name: what_if.name, chance: what_if.chance, sellers }
 }

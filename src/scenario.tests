@@ -52,3 +52,69 @@ test "damaged input is read or refused, without a panic" (position: u16, new_byt
   if new_byte is some(byte) { source[index] = byte } else { source.truncate(index) }
   _ = parse(source) catch e { expect not e.reason.is_empty() }
 }
+
+fn with_what_ifs(what_ifs: Str) -> List<u8> {
+  team.replace(`"rules"`, `"what_ifs": [` + what_ifs + `], "rules"`)
+}
+
+test "each what-if starts from the team as described, and changes the types it names once" {
+  what_ifs = `
+    {"name": "All", "chance_percent": 99.99, "change_percent": {"offer": 10}},
+    {"name": "Some", "chance_percent": 0.01, "types": ["Star", "Rookie", "Star"],
+      "change_percent": {"offer": 50}},
+    {"name": "Same"}
+    `
+  scenario = parse(with_what_ifs(what_ifs))
+  expect scenario.sellers == parse(team).sellers
+  expect scenario.what_ifs.map(case => case.chance) == [99.99, 0.01, 0]
+
+  offers = scenario.what_ifs.map(case => case.sellers.map(seller => seller.outside_offer))
+  expect offers[0] == [48_400, 57_200, 63_800, 121_000]
+  expect offers[1] == [66_000, 52_000, 58_000, 165_000]
+  expect scenario.what_ifs[2].sellers == scenario.sellers
+}
+
+test "an empty list of what-ifs is the same as none" {
+  expect parse(with_what_ifs("")) == parse(team)
+}
+
+fn what_ifs_refusal(what_ifs: Str) -> Text {
+  _ = parse(with_what_ifs(what_ifs)) catch e { return e.reason }
+  "accepted"
+}
+
+test "a what-if that doesn't fit the team is refused, by its name and the type's" {
+  expect what_ifs_refusal(`{"name": "A", "types": ["Star", "Ghost"]}`)
+    == `the what-if "A" names an unknown type, "Ghost"`
+  expect what_ifs_refusal(`{"name": "A"}, {"name": "B", "change_percent": {"uncertainty": 250}}`)
+    == `the what-if "B" gives the type "Rookie" an uncertainty_percent above 100`
+  expect what_ifs_refusal(
+    `{"name": "B", "types": ["Star"], "change_percent": {"uncertainty": 250}}`
+  ) == "accepted"
+}
+
+test "what-ifs need names of their own, and chances that total 100 at most" {
+  expect what_ifs_refusal(`{"name": " "}`) == `"what_ifs[0].name": can't be blank`
+  expect what_ifs_refusal(`{"name": "As described"}`)
+    == `"what_ifs[0].name": can't be "As described"`
+  expect what_ifs_refusal(`{"name": "A"}, {"name": "A"}`) == `two what-ifs are named "A"`
+  expect what_ifs_refusal(
+    `{"name": "A", "chance_percent": 30}, {"name": "B", "chance_percent": 70.01}`
+  ) == "the what-ifs' chances total more than 100"
+}
+
+test "any other mistake in a what-if is refused with its place" {
+  field = each(
+    `"chance": 5`,
+    `"chance_percent": -1`,
+    `"chance_percent": 0.001`,
+    `"types": []`,
+    `"types": null`,
+    `"change_percent": null`,
+    `"change_percent": {"headcount": 5}`,
+    `"change_percent": {"sales": -100.01}`,
+    `"change_percent": {"cost": 1000.01}`,
+    `"change_percent": {"offer": 0.001}`,
+  )
+  expect what_ifs_refusal(`{"name": "A", ` + field + "}").starts_with(`"what_ifs[0]`)
+}
