@@ -162,3 +162,135 @@ test "--help prints the usage of the command that it follows" with scenarios {
     expect result.stdout.starts_with(usage) and result.stdout.ends_with("\n  -h, --help\n")
   })
 }
+
+fn with_what_ifs(scenario: Str, what_ifs: Str) -> Text {
+  scenario.replace(`"rules"`, `"what_ifs": [` + what_ifs + `], "rules"`)
+}
+
+test "a plan's report ends with its cases, and the expected and worst profits" with scenarios {
+  tiers = `
+    {"threshold": 230000, "rate_percent": 14.9}, {"threshold": 335000, "rate_percent": 5.3},
+    {"threshold": 645000, "rate_percent": 13.4}
+    `
+  what_ifs = `
+    {"name": "Slow year", "chance_percent": 25, "change_percent": {"sales": -5}},
+    {"name": "Harder work", "chance_percent": 15, "change_percent": {"cost": 10}},
+    {"name": "Poaching", "chance_percent": 10, "types": ["Star", "Star"],
+      "change_percent": {"offer": 20}},
+    {"name": "Nerves", "change_percent": {"uncertainty": 50, "risk_tolerance": -40}}
+    `
+  on_a_cliff = team.replace(`{"threshold": 0, "rate_percent": 5}`, tiers)
+  ending = """
+
+    What if       Chance     Profit  Would coast  Would quit
+    As described  50.00%  3,334,010  Veteran      nobody
+    Slow year     25.00%  1,951,520  Veteran      Rookie
+    Harder work   15.00%  2,029,897  Veteran      Rookie
+    Poaching      10.00%  3,334,010  Veteran      nobody
+    Nerves         0.00%  2,213,414  Veteran      Rookie
+
+    Expected profit: 2,792,770
+    Worst profit: 1,951,520 (Slow year)
+
+    """
+  with_tool(() => {
+    expect run_command("evaluate -", input: with_what_ifs(on_a_cliff, what_ifs))
+      == CommandResult { stdout: run_command("evaluate -", input: on_a_cliff).stdout + ending }
+  })
+}
+
+const reps = `
+  {
+    "margin_percent": 30,
+    "rules": {
+      "max_tiers": 1, "max_rate_percent": 10, "threshold_step": 200000, "rate_step_percent": 1
+    },
+    "plan": {"base_pay": 30000, "tiers": [{"threshold": 200000, "rate_percent": 7}]},
+    "types": [{
+      "name": "Rep", "headcount": 10, "sales_at_no_effort": 100000, "sales_at_full_effort": 500000,
+      "uncertainty_percent": 0, "full_effort_cost": 20000, "cost_steepness": 1,
+      "outside_offer": 30000
+    }]
+  }
+  `
+
+test "in JSON a plan's report gains its what-ifs, and the two profits" with scenarios {
+  scenario = reps
+    .replace(`"base_pay": 30000`, `"base_pay": 45004`)
+    .replace(`200000, "rate_percent": 7`, `0, "rate_percent": 10`)
+    .replace(`"outside_offer": 30000`, `"outside_offer": 50003`)
+  what_ifs = `
+    {"name": "Poaching", "chance_percent": 12.5, "change_percent": {"offer": 50}},
+    {"name": "Boom", "chance_percent": 20, "change_percent": {"sales": 10}}
+    `
+  gained = `
+    ,"what_ifs":[{"name":"Poaching","chance_percent":12.50,"profit":0,"sales":0,"pay":0,
+    "types":[{"name":"Rep","headcount":10,"verdict":"leaves","effort_percent":0,"mean_sales":0,
+    "mean_pay":0,"best_worth":75004,"outside_offer":75005}]},
+    {"name":"Boom","chance_percent":20.00,"profit":649960,"sales":5500000,"pay":1000040,
+    "pay_spread":{"p10":100004.0000,"median":100004.0000,"p90":100004.0000},
+    "types":[{"name":"Rep","headcount":10,"verdict":"works","effort_percent":100,
+    "mean_sales":550000,"mean_pay":100004,
+    "pay_spread":{"p10":100004.0000,"median":100004.0000,"p90":100004.0000},
+    "best_worth":80004,"outside_offer":50003}]}],"expected_profit":501215,"worst_profit":0}
+    `
+  with_tool(() => {
+    without = run_command("evaluate - --json", input: scenario).stdout
+    expect run_command("evaluate - --json", input: with_what_ifs(scenario, what_ifs))
+      == CommandResult { stdout: json.pretty(without.trim_suffix("}\n") + gained) + "\n" }
+  })
+}
+
+test "a what-if's figures are those of the scenario with its numbers written in" with scenarios {
+  strict = team.replace(`"plan"`, `"coasting_below_percent": 50, "plan"`)
+  what_if = `
+    {"name": "All at once", "types": ["Steady"], "change_percent":
+      {"sales": 12.5, "uncertainty": 0.1, "cost": -3, "risk_tolerance": -75, "offer": 0.01}}
+    `
+  written_in = strict
+    .replace(`200000, "sales_at_full_effort": 800000`, `225000, "sales_at_full_effort": 900000`)
+    .replace(`"uncertainty_percent": 15`, `"uncertainty_percent": 15.02`)
+    .replace(`35000, "risk_tolerance": 40000`, `33950, "risk_tolerance": 10000`)
+    .replace("52000", "52005")
+  with_tool(() => {
+    both =
+      json.parse(run_command("evaluate - --json", input: with_what_ifs(strict, what_if)).stdout)
+    alone = json.parse(run_command("evaluate - --json", input: written_in).stdout)
+    for field in ["profit", "sales", "pay", "pay_spread", "types"] {
+      expect both.at("what_ifs").item(0).at(field).tree() == alone.at(field).tree()
+    }
+  })
+}
+
+test "a what-if's name can't send codes to the terminal, or start a line" with scenarios {
+  what_if = `{"name": "Bust\u001b[2J\nProfit", "change_percent": {"sales": -100}}`
+  with_tool(() => {
+    output = run_command("evaluate -", input: with_what_ifs(reps, what_if)).stdout
+    expect output.count("[2J") == 2 and not output.has(27) and output.count("\nProfit") == 1
+  })
+}
+
+const setbacks = `
+  {"name": "Harder work", "chance_percent": 30, "change_percent": {"cost": 30}},
+  {"name": "Poaching", "chance_percent": 2, "change_percent": {"offer": 90}}
+  `
+
+test "both commands refuse a bad what-if with 1" with scenarios {
+  command = each("evaluate -", "search -")
+  (what_if, message) = each(
+    (`{"name": "Sure", "chance_percent": 68.01}`, "the what-ifs' chances total more than 100"),
+    (
+      `{"name": "Raid", "types": ["Rep", "Ghost"]}`,
+      `the what-if "Raid" names an unknown type, "Ghost"`,
+    ),
+    (
+      `{"name": "Chaos", "change_percent": {"uncertainty": 70}}`,
+      `the what-if "Chaos" gives the type "Rep" an uncertainty_percent above 100`,
+    ),
+  )
+  unsure = reps.replace(`"uncertainty_percent": 0`, `"uncertainty_percent": 60`)
+  with_tool(() => {
+    expect run_command(command, input: with_what_ifs(unsure, "{setbacks}, {what_if}"))
+      == CommandResult { exit_code: 1, stderr: "commission: {message}\n" }
+  })
+}

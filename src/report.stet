@@ -2,9 +2,10 @@
 import printf
 import unicode
 import ./forecast { Verdict }
-import ./plan { Plan }
+import ./plan { Percent, Plan }
 import ./spread { Spread }
 import ./summary { Comparison, Summary, TypeSummary }
+import ./what_if { as_described }
 
 pub fn compare(plans: Comparison) -> Text {
   claim never panics
@@ -19,12 +20,13 @@ pub fn compare(plans: Comparison) -> Text {
 pub fn describe(title: Str, summary: Summary) -> Text {
   claim never panics
 
-  sections: List<Text> = [
+  var sections: List<Text> = [
     "{title}, with base pay of {summary.plan.base_pay.with_commas()}\n",
     tiers_table(summary.plan),
     types_table(summary.types),
     totals_table(summary),
   ]
+  if cases_table(summary) is some(cases) { sections.push(cases) }
   sections.join("\n")
 }
 
@@ -72,6 +74,25 @@ fn totals_table(summary: Summary) -> Text {
     + "\nSpread of pay: {spread_text(summary.pay_spread)}\n"
     + "Would coast: {names_with(summary.types, :coasts)}\n"
     + "Would quit: {names_with(summary.types, :leaves)}\n"
+}
+
+fn cases_table(summary: Summary) -> Text? {
+  (expected, worst) = (try summary.expected_profit, try summary.worst_profit)
+  var rows: List<List<Text>> = [
+    ["What if", "Chance", "Profit", "Would coast", "Would quit"],
+    case_row(as_described, summary.chance, summary.profit, summary.types),
+  ]
+  for case in summary.what_ifs {
+    rows.push(case_row(case.name, case.chance, case.profit, case.types))
+  }
+
+  unicode.format_table(rows, [:left, :right, :right, :left, :left])
+    + "\nExpected profit: {money(expected)}\n"
+    + "Worst profit: {money(worst)} ({printf.replace_control_chars(summary.worst_name)})\n"
+}
+
+fn case_row(name: Str, chance: Percent, profit: F64, types: [TypeSummary]) -> List<Text> {
+  [name, "{chance}%", money(profit), names_with(types, :coasts), names_with(types, :leaves)]
 }
 
 fn spread_text(spread: Spread?) -> Text {

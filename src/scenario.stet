@@ -25,6 +25,15 @@ const default_coasting_below: Percent = 25
 
 fn total_chance(cases: [Case]) -> Hundredths { cases.sum(case => case.chance) }
 
+pub fn Scenario.described_chance(self) -> Percent { 100 - total_chance(@what_ifs) }
+
+// The scenario with these types written in, and no what-ifs.
+pub fn Scenario.with_team(self, take sellers: Sellers) -> Scenario {
+  claim identical(result, Scenario { ..self, sellers: old sellers, what_ifs: [] })
+
+  Scenario { margin: @margin, coasting_below: @coasting_below, rules: @rules, plan: @plan, sellers }
+}
+
 // A scenario as it's written, where a what-if lists its changes and not the team that they lead to.
 data Written {
   margin: Percent,

@@ -4,10 +4,12 @@ import ./forecast {
   Response, Verdict, forecast, in_percent, leaves, sales_at_best_effort, those_who_stay,
 }
 import ./outcomes { Curve }
-import ./plan { Plan }
-import ./scenario { Scenario }
+import ./outlook { Outlook, Prospect, outlook }
+import ./plan { Percent, Plan }
+import ./scenario { Case, Scenario }
 import ./seller { Seller }
 import ./spread { Group, Spread, pay_spread }
+import ./what_if { as_described }
 
 // The amounts are for one person.
 pub data TypeSummary {
@@ -29,11 +31,34 @@ pub data Summary {
   pay: F64,
   pay_spread: Spread?,  // Among those who stay.
   types: List<TypeSummary>,
+
+  // The rest are only for a scenario that has what-ifs. The figures above are then as described.
+  chance: Percent = 100,
+  what_ifs: List<CaseSummary> = [],
+  expected_profit: F64? = none,
+  worst_profit: F64? = none,
+  worst_name: Text = as_described,
+}
+
+pub data CaseSummary {
+  name: Text,
+  chance: Percent,
+  profit: F64,
+  sales: F64,
+  pay: F64,
+  pay_spread: Spread?,
+  types: List<TypeSummary>,
 }
 
 pub data Comparison { starting: Summary, best: Summary }
 
-pub Summary is Json
+pub Summary is Json {
+  omits_defaults = true
+  skip chance
+  skip worst_name
+}
+
+pub CaseSummary is Json { chance as "chance_percent" }
 pub Comparison is Json
 
 spec fn TypeSummary.shows(self, seller: Seller, response: Response) -> Bool {
@@ -63,6 +88,48 @@ spec fn TypeSummary.counts_only_if_staying(self, seller: Seller, plan: Plan) -> 
 
 pub fn summarize(scenario: Scenario, plan: Plan) -> Summary {
   // Every plan that's reported comes through here.
+  proved require scenario.rules.allows(plan)
+
+  claim terminates
+  claim never panics except ["deep recursion"]
+
+  described = summarize_team(scenario, plan)
+  if scenario.what_ifs.is_empty() { return described }
+
+  chance = scenario.described_chance()
+  what_ifs = scenario.what_ifs.map(case => summarize_case(scenario, plan, case))
+  var prospects: List<Prospect> = [Prospect { chance, profit: described.profit }]
+  prospects.append(what_ifs.map(case => Prospect { chance: case.chance, profit: case.profit }))
+
+  Outlook { expected, worst, worst_index } = outlook(prospects)
+  worst_name: Text = if worst_index == 0 { as_described } else { what_ifs[worst_index - 1].name }
+  Summary {
+    ..described,
+    chance,
+    what_ifs,
+    expected_profit: expected,
+    worst_profit: worst,
+    worst_name,
+  }
+}
+
+fn summarize_case(scenario: Scenario, plan: Plan, case: Case) -> CaseSummary {
+  proved require scenario.rules.allows(plan)
+
+  team = summarize_team(scenario.with_team(case.sellers), plan)
+  CaseSummary {
+    name: case.name,
+    chance: case.chance,
+    profit: team.profit,
+    sales: team.sales,
+    pay: team.pay,
+    pay_spread: team.pay_spread,
+    types: team.types,
+  }
+}
+
+// Leaves out the what-ifs.
+fn summarize_team(scenario: Scenario, plan: Plan) -> Summary {
   proved require scenario.rules.allows(plan)
 
   claim terminates
