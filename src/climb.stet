@@ -1,22 +1,18 @@
 // Improves a plan by changing one thing at a time.
-import ./forecast { forecast }
+import ./objective { Candidate, Objective }
 import ./plan { Plan }
 import ./rules { Sketch, sketch_of }
-import ./scenario { Scenario }
 
-pub data Candidate { plan: Plan, profit: F64 }
-
-pub fn assess(scenario: Scenario, sketches: [Sketch]) -> Candidate {
+pub fn assess(objective: Objective, sketches: [Sketch]) -> Candidate {
   claim result.plan.tiers.size <= sketches.size
 
-  plan = scenario.rules.fit(scenario.plan.base_pay, sketches)
-  Candidate { plan, profit: forecast(scenario, plan).profit }
+  objective.judge(objective.fit(sketches))
 }
 
 // Sales that nobody is likely to pass: four deviations of luck above full effort.
-fn sales_ceiling(scenario: Scenario) -> F64 {
+fn sales_ceiling(objective: Objective) -> F64 {
   var ceiling = 0.0
-  for seller in scenario.sellers {
+  for seller in objective.sellers {
     sales = seller.sales(1.0)
     ceiling = max(ceiling, sales.median + 4.0 * sales.deviation)
   }
@@ -25,12 +21,12 @@ fn sales_ceiling(scenario: Scenario) -> F64 {
 }
 
 // Moves to the best neighbor until none gains more than a cent and a millionth of the profit.
-pub fn climb(scenario: Scenario, take start: Candidate) -> Candidate {
+pub fn climb(objective: Objective, take start: Candidate) -> Candidate {
   var current = start
   loop {
     decreases u64.max_value() - current.profit.ordered_bits()  // There are only so many floats.
 
-    nearby = neighbors(scenario, current.plan).map(sketches => assess(scenario, sketches))
+    nearby = neighbors(objective, current.plan).map(sketches => assess(objective, sketches))
     best = nearby.max_by(candidate => candidate.profit) else return current
     if not is_a_gain(current.profit, best.profit) { return current }
     current = best
@@ -44,18 +40,18 @@ fn is_a_gain(before: F64, after: F64) -> Bool {
   after > before and after > before + max(0.01, 1e-6 * before.abs())
 }
 
-pub fn best_without_one_tier(scenario: Scenario, plan: Plan) -> Candidate? {
+pub fn best_without_one_tier(objective: Objective, plan: Plan) -> Candidate? {
   claim if result is some(shorter) { shorter.plan.tiers.size < plan.tiers.size }
 
   tiers = sketch_of(plan)
-  candidates = List.filled_by(tiers.size, i => assess(scenario, replaced(tiers, i, [])))
+  candidates = List.filled_by(tiers.size, i => assess(objective, replaced(tiers, i, [])))
   candidates.max_by(candidate => candidate.profit)
 }
 
 // The plans that lack one tier, or have one threshold or rate moved by 1, 2, 4 or more steps.
-fn neighbors(scenario: Scenario, plan: Plan) -> List<List<Sketch>> {
-  rules = scenario.rules
-  threshold_moves = moves(F64(rules.threshold_step), sales_ceiling(scenario))
+fn neighbors(objective: Objective, plan: Plan) -> List<List<Sketch>> {
+  rules = objective.rules
+  threshold_moves = moves(F64(rules.threshold_step), sales_ceiling(objective))
   rate_moves = moves(F64(rules.rate_step), F64(rules.max_rate))
   tiers = sketch_of(plan)
 

@@ -1,6 +1,7 @@
 import ./plan { Tier }
 import ./rules { Rules }
 import ./samples { flat_rate, scenario_with, textbook_seller }
+import ./scenario { Scenario }
 import ./seller { Seller }
 
 // At a flat rate of r%, this type's profit is (25 - r) * (2,000 + 800 r) - 30,000 until it gives
@@ -11,7 +12,8 @@ fn flat_rates_only(seller: Seller) -> Scenario {
 }
 
 fn climb_from(scenario: Scenario, plan: Plan) -> Candidate {
-  climb(scenario, assess(scenario, sketch_of(plan)))
+  objective = Objective(scenario)
+  climb(objective, assess(objective, sketch_of(plan)))
 }
 
 test "a rate climbs to its peak from either side" {

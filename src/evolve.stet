@@ -4,11 +4,9 @@
 // run along one. Moving a single threshold or rate falls off it, but the differences between good
 // plans point along it.
 import random { Rng }
-import ./climb { Candidate }
-import ./forecast { forecast }
 import ./goal { Goal }
+import ./objective { Candidate, Objective }
 import ./rules { Sketch }
-import ./scenario { Scenario }
 
 // The score is the profit, or lower than any profit if the plan misses the goal.
 data Member { sketches: List<Sketch>, candidate: Candidate, score: F64 }
@@ -23,23 +21,23 @@ const crossover_chance = 0.9
 // A quarter of the population starts from as many of the `known` tiers as fit. With a goal, any
 // plan that meets it is preferred to any that doesn't, even at a loss.
 pub fn evolve(
-  scenario: Scenario,
+  objective: Objective,
   tier_count: Int,
   known: [Sketch],
   goal: Goal?,
   edit rng: Rng,
 ) -> Candidate {
   require tier_count >= 1
-  require if goal is some(aim) { aim.seller_index < scenario.sellers.size }
+  require if goal is some(aim) { aim.is_in(objective) }
 
   var population = List<Member>()
   for i in 0..population_size {
     invariant population.size == i and have_tiers(population, tier_count)
 
     var sketches = if i % 4 == 0 { copy known.first_items(tier_count) } else { List<Sketch>() }
-    while sketches.size < tier_count { sketches.push(random_sketch(scenario, goal, edit rng)) }
+    while sketches.size < tier_count { sketches.push(random_sketch(objective, goal, edit rng)) }
 
-    population.push(member(scenario, sketches, goal))
+    population.push(member(objective, sketches, goal))
   }
 
   for _ in 0..generations_per_tier * min(tier_count, max_tiers_with_generations) {
@@ -48,7 +46,7 @@ pub fn evolve(
     population.sort_by(each_member => -each_member.score)
     if has_converged(population) { break }
     for i in 0..population_size {
-      child = member(scenario, offspring(scenario, population, i, edit rng), goal)
+      child = member(objective, offspring(objective, population, i, edit rng), goal)
       if child.score >= population[i].score { population[i] = child }
     }
   }
@@ -62,18 +60,19 @@ spec fn have_tiers(population: [Member], count: Int) -> Bool {
 }
 
 // Sorting the tiers means that the same position plays a similar part in every member.
-fn member(scenario: Scenario, sketches: [Sketch], goal: Goal?) -> Member {
-  require if goal is some(aim) { aim.seller_index < scenario.sellers.size }
+fn member(objective: Objective, sketches: [Sketch], goal: Goal?) -> Member {
+  require if goal is some(aim) { aim.is_in(objective) }
 
   claim result.sketches.size == sketches.size
 
-  plan = scenario.rules.fit(scenario.plan.base_pay, sketches)
-  team = forecast(scenario, plan)
-  misses_goal = goal is some(aim) and not aim.is_met(team)
+  plan = objective.fit(sketches)
+  teams = objective.forecasts(plan)
+  candidate = objective.weigh(teams, plan)
+  misses_goal = goal is some(aim) and not aim.is_met(teams)
   Member {
     sketches: sketches.sorted_by(sketch => sketch.threshold),
-    candidate: Candidate { plan, profit: team.profit },
-    score: if misses_goal { F64.min_value() } else { team.profit },
+    score: if misses_goal { F64.min_value() } else { candidate.profit },
+    candidate,
   }
 }
 
@@ -88,10 +87,10 @@ fn has_converged(population: [Member]) -> Bool {
 // Types may sell very different amounts, so a threshold is drawn from the range of one of them.
 // Low rates are likelier, since most good ones are below the margin. Offspring can go higher.
 // Meeting a goal may take any rate, as when the lowest one that's allowed is far above the margin.
-fn random_sketch(scenario: Scenario, goal: Goal?, edit rng: Rng) -> Sketch {
-  sales = scenario.sellers[rng.below(scenario.sellers.size)].sales(1.0)
-  max_rate = F64(scenario.rules.max_rate)
-  top_rate = if goal is none { min(max_rate, 2.0 * F64(scenario.margin)) } else { max_rate }
+fn random_sketch(objective: Objective, goal: Goal?, edit rng: Rng) -> Sketch {
+  sales = objective.sellers[rng.below(objective.sellers.size)].sales(1.0)
+  max_rate = F64(objective.rules.max_rate)
+  top_rate = if goal is none { min(max_rate, 2.0 * F64(objective.margin)) } else { max_rate }
   Sketch {
     threshold: rng.float() * (sales.median + 2.0 * sales.deviation),
     rate: rng.float().powi(2) * top_rate,
@@ -99,7 +98,12 @@ fn random_sketch(scenario: Scenario, goal: Goal?, edit rng: Rng) -> Sketch {
 }
 
 // Moves a member toward one of the best quarter, and by the difference between two others.
-fn offspring(scenario: Scenario, population: [Member], index: Int, edit rng: Rng) -> List<Sketch> {
+fn offspring(
+  objective: Objective,
+  population: [Member],
+  index: Int,
+  edit rng: Rng,
+) -> List<Sketch> {
   require population.size == population_size, 0 <= index < population_size
   proved require have_tiers(population, population[index].sketches.size)
 
@@ -116,7 +120,7 @@ fn offspring(scenario: Scenario, population: [Member], index: Int, edit rng: Rng
     threshold = leader[i].threshold - tier.threshold + first[i].threshold - second[i].threshold
     rate = leader[i].rate - tier.rate + first[i].rate - second[i].rate
     tier.threshold = moved(tier.threshold, weight * threshold, F64.infinity())
-    tier.rate = moved(tier.rate, weight * rate, F64(scenario.rules.max_rate))
+    tier.rate = moved(tier.rate, weight * rate, F64(objective.rules.max_rate))
   }
 
   child

@@ -3,38 +3,51 @@
 // When a type is only just worth keeping or motivating, nearly every plan either overpays it or
 // gets nothing from it. The second kind all earn the same, and more than the first, so a search for
 // profit alone settles among them and never finds the few plans that earn more.
-import ./forecast { Forecast, forecast }
+import ./forecast { Forecast }
+import ./objective { Objective }
 import ./outcomes { Curve }
 import ./plan { Plan, Tier }
 import ./scenario { Scenario }
 import ./seller { Seller }
 
-// One of the scenario's types has to stay, and give at least this effort.
-pub data Goal { seller_index: Size, least_effort: F64 }
+// In one of the cases, one of the types has to stay, and give at least this effort.
+pub data Goal { case_index: Size, seller_index: Size, least_effort: F64 }
 
-pub fn Goal.is_met(self, team: Forecast) -> Bool {
-  require @seller_index < team.responses.size
+pub fn Goal.is_in(self, objective: Objective) -> Bool {
+  @case_index < objective.cases.size
+    and @seller_index < objective.cases[@case_index].scenario.sellers.size
+}
 
-  response = team.responses[@seller_index]
+// `teams` has a forecast for each case.
+pub fn Goal.is_met(self, teams: [Forecast]) -> Bool {
+  require @case_index < teams.size and @seller_index < teams[@case_index].responses.size
+
+  response = teams[@case_index].responses[@seller_index]
   response.verdict is not :leaves and response.effort >= @least_effort
 }
 
 // Each type's goal is half of the effort that it would give for the whole margin. These are the
 // goals that the plan misses and that could add to profit, starting with the one that could add
 // most.
-pub fn missed_goals(scenario: Scenario, plan: Plan) -> List<Goal> {
-  claim every goal in result { goal.seller_index < scenario.sellers.size }
+pub fn missed_goals(objective: Objective, plan: Plan) -> List<Goal> {
+  claim every goal in result { goal.is_in(objective) }
 
-  team = forecast(scenario, plan)
+  teams = objective.forecasts(plan)
   var missed = List<(Goal, F64)>()
-  for i, seller in scenario.sellers {
-    invariant every entry in missed { entry.0.seller_index < scenario.sellers.size }
+  for case_index, case in objective.cases {
+    invariant every entry in missed { entry.0.is_in(objective) }
 
-    least_effort = seller.best_choice(whole_margin(scenario)).effort / 2.0
-    goal = Goal { seller_index: i, least_effort }
-    earned = team.responses[i].sales * scenario.margin.fraction() - team.responses[i].pay
-    gain = profit_ceiling(scenario, seller) - earned
-    if gain > 0.0 and not goal.is_met(team) { missed.push((goal, F64(seller.headcount) * gain)) }
+    scenario = case.scenario
+    for seller_index, seller in scenario.sellers {
+      invariant every entry in missed { entry.0.is_in(objective) }
+
+      least_effort = seller.best_choice(whole_margin(scenario)).effort / 2.0
+      goal = Goal { case_index, seller_index, least_effort }
+      response = teams[case_index].responses[seller_index]
+      earned = response.sales * scenario.margin.fraction() - response.pay
+      gain = case.chance.fraction() * (profit_ceiling(scenario, seller) - earned)
+      if gain > 0.0 and not goal.is_met(teams) { missed.push((goal, F64(seller.headcount) * gain)) }
+    }
   }
 
   missed.sorted_by(((_, gain)) => -gain).map(((goal, _)) => goal)

@@ -1,10 +1,11 @@
+import ./forecast { forecast }
 import ./samples {
   PlanSample, SellerSample, flat_rate, plan_from, scenario_with, seller_from, textbook_seller,
 }
 
 // For the whole margin of 25%, the textbook type would give full effort, which creates 210,000.
 fn goals_at(plan: Plan, take sellers: List<Seller>) -> List<Int> {
-  missed_goals(scenario_with(sellers), plan).map(goal => goal.seller_index)
+  missed_goals(Objective(scenario_with(sellers)), plan).map(goal => goal.seller_index)
 }
 
 test "a goal is missed by leaving, or by giving under half the effort that the margin buys" {

@@ -294,3 +294,26 @@ test "both commands refuse a bad what-if with 1" with scenarios {
       == CommandResult { exit_code: 1, stderr: "commission: {message}\n" }
   })
 }
+
+const reps_tier = `{"threshold": 200000, "rate_percent": 7}`
+
+// What a search prints if it goes from one plan for the reps to another, up to its last line.
+fn both_reports(what_ifs: Str, starting_tiers: Str, best_tiers: Str) -> Text {
+  reports = [(starting_tiers, "Starting plan,"), (best_tiers, "Best plan found,")].map(
+    ((tiers, title)) => {
+      scenario = with_what_ifs(reps.replace(reps_tier, tiers), what_ifs)
+      run_command("evaluate -", input: scenario).stdout.replace("Plan,", title)
+    }
+  )
+  reports.join("\n\n")
+}
+
+test "search gives up profit as described for a higher expected profit" with scenarios {
+  with_tool(() => {
+    reports = both_reports(setbacks, reps_tier, `{"threshold": 200000, "rate_percent": 9}`)
+    expect reports.contains("\nExpected profit: 673,200\nWorst profit: 0 (Harder work)\n")
+    expect reports.ends_with("\nExpected profit: 911,400\nWorst profit: 0 (Poaching)\n")
+    expect run_command("search -", input: with_what_ifs(reps, setbacks))
+      == CommandResult { stdout: "{reports}\nExpected profit rises by 238,200.\n" }
+  })
+}

@@ -14,7 +14,15 @@ pub fn compare(plans: Comparison) -> Text {
   if plans.best.plan == plans.starting.plan { return "{starting}\nNo better plan was found.\n" }
 
   best = describe("Best plan found", plans.best)
-  "{starting}\n\n{best}\nProfit rises by {money(plans.best.profit - plans.starting.profit)}.\n"
+  "{starting}\n\n{best}\n{rise(plans.starting, plans.best)}.\n"
+}
+
+fn rise(starting: Summary, best: Summary) -> Text {
+  if (starting.expected_profit, best.expected_profit) is (some(before), some(after)) {
+    return "Expected profit rises by {money(after - before)}"
+  }
+
+  "Profit rises by {money(best.profit - starting.profit)}"
 }
 
 pub fn describe(title: Str, summary: Summary) -> Text {

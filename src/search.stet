@@ -2,13 +2,15 @@
 import cli
 import parallel
 import random { Rng }
-import ./climb { Candidate, assess, best_without_one_tier, climb }
+import ./climb { assess, best_without_one_tier, climb }
 import ./evolve { evolve }
 import ./forecast { forecast }
 import ./goal { missed_goals }
+import ./objective { Candidate, Measure, Objective }
 import ./plan { Plan }
 import ./rules { Sketch, sketch_of }
 import ./scenario { Scenario }
+import ./summary { summarize }
 
 pub type Tries = Int where 1 <= it <= 1_000_000
 
@@ -27,25 +29,46 @@ pub fn best_plan(scenario: Scenario, tuning: Tuning) -> Plan {
   claim never panics except ["deep recursion"]  // The search for an effort goes 50 calls deep.
   claim scenario.rules.allows(result) and result.base_pay == scenario.plan.base_pay
   claim result == scenario.plan
-    or forecast(scenario, result).profit > forecast(scenario, scenario.plan).profit
+    or if scenario.what_ifs.any(case => case.chance > 0) {
+      exceeds(
+        summarize(scenario, result).expected_profit,
+        summarize(scenario, scenario.plan).expected_profit,
+      )
+    } else {
+      forecast(scenario, result).profit > forecast(scenario, scenario.plan).profit
+    }
 
-  found = scenario.rules.fit(scenario.plan.base_pay, propose(scenario, tuning))
-  if forecast(scenario, found).profit > forecast(scenario, scenario.plan).profit { return found }
+  objective = Objective(scenario)
+  found = scenario.rules.fit(scenario.plan.base_pay, propose(objective, scenario.plan, tuning))
+  if beats_own_plan(scenario, objective.measure, found) { found } else { scenario.plan }
+}
 
-  scenario.plan
+fn beats_own_plan(scenario: Scenario, measure: Measure, plan: Plan) -> Bool {
+  proved require scenario.rules.allows(scenario.plan), scenario.rules.allows(plan)
+
+  if measure is :profit {
+    return forecast(scenario, plan).profit > forecast(scenario, scenario.plan).profit
+  }
+
+  (found, own) = (summarize(scenario, plan), summarize(scenario, scenario.plan))
+  (found.expected_profit, own.expected_profit) is (some(after), some(before)) and after > before
+}
+
+spec fn exceeds(figure: F64?, other: F64?) -> Bool {
+  figure is some(more) and other is some(less) and more > less
 }
 
 // Allows one more tier at a time, until two in a row add nothing worthwhile.
-fn propose(scenario: Scenario, tuning: Tuning) -> List<Sketch> {
-  var rng = random.new(tuning.seed), best = assess(scenario, []), misses = 0
-  for fewer in 0..scenario.rules.max_tiers {
-    found = best_of_tries(scenario, fewer + 1, best.plan, tuning.tries, edit rng)
+fn propose(objective: Objective, start: Plan, tuning: Tuning) -> List<Sketch> {
+  var rng = random.new(tuning.seed), best = assess(objective, []), misses = 0
+  for fewer in 0..objective.rules.max_tiers {
+    found = best_of_tries(objective, fewer + 1, best.plan, tuning.tries, edit rng)
     misses = if is_worthwhile(found, best) { 0 } else { misses + 1 }
     if misses == 0 { best = found }
     if misses == 2 { break }
   }
 
-  improved = simplify(scenario, climb(scenario, assess(scenario, sketch_of(scenario.plan))))
+  improved = simplify(objective, climb(objective, assess(objective, sketch_of(start))))
   sketch_of(if improved.profit > best.profit { improved.plan } else { best.plan })
 }
 
@@ -56,12 +79,12 @@ fn is_worthwhile(longer: Candidate, shorter: Candidate) -> Bool {
 }
 
 // Drops tiers that aren't worthwhile, such as one that nobody reaches.
-fn simplify(scenario: Scenario, take start: Candidate) -> Candidate {
+fn simplify(objective: Objective, take start: Candidate) -> Candidate {
   var current = start
   loop {
     decreases current.plan.tiers.size
 
-    shorter = best_without_one_tier(scenario, current.plan) else return current
+    shorter = best_without_one_tier(objective, current.plan) else return current
     if is_worthwhile(current, shorter) { return current }
     current = shorter
   }
@@ -70,7 +93,7 @@ fn simplify(scenario: Scenario, take start: Candidate) -> Candidate {
 // Half of the tries build on the best plan so far, and half start afresh. If the best of them gets
 // too little from some types, half as many again are shared out among those types' goals.
 fn best_of_tries(
-  scenario: Scenario,
+  objective: Objective,
   tier_count: Int,
   so_far: Plan,
   tries: Tries,
@@ -82,19 +105,19 @@ fn best_of_tries(
   var found = parallel.filled_by(tries, index => {
     var stream = random.stream(seed, index)
     known = if index % 2 == 0 { sketch_of(so_far) } else { List<Sketch>() }
-    climb(scenario, evolve(scenario, tier_count, known, none, edit stream))
+    climb(objective, evolve(objective, tier_count, known, none, edit stream))
   })
 
-  goals = missed_goals(scenario, most_profitable(found).plan)
+  goals = missed_goals(objective, most_profitable(found).plan)
   if not goals.is_empty() {
     found.append(parallel.filled_by(tries.ceil_div(2), index => {
       var stream = random.stream(seed, tries + index)
       goal = goals[index % goals.size]
-      climb(scenario, evolve(scenario, tier_count, sketch_of(so_far), goal, edit stream))
+      climb(objective, evolve(objective, tier_count, sketch_of(so_far), goal, edit stream))
     }))
   }
 
-  simplify(scenario, most_profitable(found))
+  simplify(objective, most_profitable(found))
 }
 
 fn most_profitable(found: [Candidate]) -> Candidate {

@@ -1,7 +1,10 @@
-import ./plan { Hundredths, Tier }
+import ./plan { Hundredths, Percent, Tier }
 import ./rules { Rules }
 import ./samples { SellerSample, flat_rate, scenario_with, seller_from, textbook_seller }
+import ./scenario { Case }
 import ./seller { Seller }
+import ./summary { Summary }
+import ./what_if { Changes }
 
 const quick = Tuning { tries: 2 }
 
@@ -40,13 +43,13 @@ test "the search ends when more tiers stop helping, however many are allowed" {
 }
 
 test "tiers that earn nothing are dropped, and one that does is kept" {
-  scenario = scenario_with([textbook_seller()])
+  objective = Objective(scenario_with([textbook_seller()]))
   sketches = [
     Sketch { threshold: 0.0, rate: 10.0 },
     Sketch { threshold: 2e6, rate: 70.0 },
     Sketch { threshold: 3e6, rate: 1.0 },
   ]
-  expect simplify(scenario, assess(scenario, sketches)).plan == flat_rate(10)
+  expect simplify(objective, assess(objective, sketches)).plan == flat_rate(10)
 }
 
 test "a seed always finds the same plan" {
@@ -214,4 +217,35 @@ test "however few plans beat paying no commission, the search finds nearly all o
   gain = forecast(scenario, Plan { ..scenario.plan, tiers: [tier] }).profit - without
   expect gain > 0.0
   expect search(scenario, Tuning {}).profit - without >= 0.95 * gain
+}
+
+fn with_what_ifs(take scenario: Scenario, what_ifs: [(Percent, Changes)]) -> Scenario {
+  for (chance, changes) in what_ifs {
+    sellers = scenario.sellers.map(seller => changes.apply(seller))
+    scenario.what_ifs.push(Case { name: "What if", chance, sellers })
+  }
+
+  scenario
+}
+
+fn report_on(scenario: Scenario, plan: Plan) -> Summary {
+  if scenario.rules.breach(plan) is some(breach) { panic("the plan {breach.message}") }
+  summarize(scenario, plan)
+}
+
+test "what-ifs that have no chance don't change the plan that's found" {
+  var rng = random.new(each(0..3))
+  team = scenario_with([random_seller(edit rng), random_seller(edit rng)])
+  scenario = with_rules(team, Rules { max_tiers: 2 })
+  unlikely = with_what_ifs(scenario, [(0, Changes { sales: 300 }), (0, Changes { offer: 40 })])
+  expect search(unlikely) == search(scenario)
+}
+
+test "a tier that only a what-if reaches is found, and judged by the expected profit" {
+  team = with_rules(scenario_with([textbook_seller()]), Rules { max_tiers: 1 })
+  scenario = with_what_ifs(team, [(100, Changes { sales: 1000 })])
+
+  // The margin on 11,000,000, less the base pay and the cost of full effort.
+  found = report_on(scenario, search(scenario).plan)
+  expect found.expected_profit is some(profit) and 2_679_000.0 <= profit <= 2_680_000.0
 }

@@ -1,0 +1,67 @@
+// What a search is looking for, and how well a plan does by that.
+import ./forecast { Forecast, forecast }
+import ./outlook { Prospect, outlook }
+import ./plan { Amount, Percent, Plan }
+import ./rules { Rules, Sketch }
+import ./scenario { Scenario }
+import ./seller { Seller }
+
+pub type Measure = profit | expected_profit
+
+// A case that counts toward the measure, as a scenario of its own.
+pub data Counted { chance: Percent, scenario: Scenario }
+
+pub data Objective {
+  measure: Measure,
+  margin: Percent,
+  rules: Rules,
+  base_pay: Amount,
+  cases: List<Counted>,
+  sellers: List<Seller>,  // The types of every case, whose sales say where thresholds can matter.
+} where not cases.is_empty() and not sellers.is_empty()
+
+pub fn Objective.new(scenario: Scenario) -> Objective {
+  claim result.rules == scenario.rules and result.base_pay == scenario.plan.base_pay
+
+  described = scenario.with_team(scenario.sellers)
+  var cases: List<Counted> = [Counted { chance: scenario.described_chance(), scenario: described }]
+  var sellers: List<Seller> = scenario.sellers
+  for case in scenario.what_ifs {
+    if case.chance == 0 { continue }
+    cases.push(Counted { chance: case.chance, scenario: scenario.with_team(case.sellers) })
+    sellers.extend(case.sellers)
+  }
+
+  measure: Measure = if cases.size == 1 { :profit } else { :expected_profit }
+  Objective {
+    measure,
+    margin: scenario.margin,
+    rules: scenario.rules,
+    base_pay: scenario.plan.base_pay,
+    cases,
+    sellers,
+  }
+}
+
+// If several cases count, the profit is the expected one.
+pub data Candidate { plan: Plan, profit: F64 }
+
+pub fn Objective.fit(self, sketches: [Sketch]) -> Plan { @rules.fit(@base_pay, sketches) }
+
+pub fn Objective.judge(self, take plan: Plan) -> Candidate { @weigh(@forecasts(plan), plan) }
+
+pub fn Objective.forecasts(self, plan: Plan) -> List<Forecast> {
+  @cases.map(case => forecast(case.scenario, plan))
+}
+
+// `teams` has the plan's forecast for each case.
+pub fn Objective.weigh(self, teams: [Forecast], take plan: Plan) -> Candidate {
+  require teams.size == @cases.size
+
+  if @measure is :profit { return Candidate { plan, profit: teams[0].profit } }
+  overall = outlook(List.filled_by(teams.size, i => {
+    Prospect { chance: @cases[i].chance, profit: teams[i].profit.round_to(2) }
+  }))
+
+  Candidate { plan, profit: overall.expected }
+}
