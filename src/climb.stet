@@ -24,28 +24,23 @@ fn sales_ceiling(objective: Objective) -> F64 {
 pub fn climb(objective: Objective, take start: Candidate) -> Candidate {
   var current = start
   loop {
-    decreases u64.max_value() - current.profit.ordered_bits()  // There are only so many floats.
+    // There are only so many floats. Adding 0.0 gives -0.0 the same bits as 0.0.
+    decreases (
+      u64.max_value() - (current.worst + 0.0).ordered_bits(),
+      u64.max_value() - current.profit.ordered_bits(),
+    )
 
-    nearby = neighbors(objective, current.plan).map(sketches => assess(objective, sketches))
-    best = nearby.max_by(candidate => candidate.profit) else return current
-    if not is_a_gain(current.profit, best.profit) { return current }
-    current = best
+    var nearby = neighbors(objective, current.plan).map(sketches => assess(objective, sketches))
+    nearby.retain(candidate => candidate.gains_on(current, 1e-6))
+    current = nearby.max_by(candidate => candidate.rank()) else return current
   }
 }
 
-fn is_a_gain(before: F64, after: F64) -> Bool {
-  claim if result { before.ordered_bits() < after.ordered_bits() }
-
-  // The first test follows from the second, but makes the claim much quicker to prove.
-  after > before and after > before + max(0.01, 1e-6 * before.abs())
-}
-
-pub fn best_without_one_tier(objective: Objective, plan: Plan) -> Candidate? {
-  claim if result is some(shorter) { shorter.plan.tiers.size < plan.tiers.size }
+pub fn without_one_tier(objective: Objective, plan: Plan) -> List<Candidate> {
+  claim every shorter in result { shorter.plan.tiers.size < plan.tiers.size }
 
   tiers = sketch_of(plan)
-  candidates = List.filled_by(tiers.size, i => assess(objective, replaced(tiers, i, [])))
-  candidates.max_by(candidate => candidate.profit)
+  List.filled_by(tiers.size, i => assess(objective, replaced(tiers, i, [])))
 }
 
 // The plans that lack one tier, or have one threshold or rate moved by 1, 2, 4 or more steps.

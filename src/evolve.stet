@@ -8,8 +8,8 @@ import ./goal { Goal }
 import ./objective { Candidate, Objective }
 import ./rules { Sketch }
 
-// The score is the profit, or lower than any profit if the plan misses the goal.
-data Member { sketches: List<Sketch>, candidate: Candidate, score: F64 }
+// The score is the candidate's rank, or lower than any rank if the plan misses the goal.
+data Member { sketches: List<Sketch>, candidate: Candidate, score: (F64, F64) }
 
 const population_size = 40
 const generations_per_tier = 150
@@ -43,7 +43,7 @@ pub fn evolve(
   for _ in 0..generations_per_tier * min(tier_count, max_tiers_with_generations) {
     invariant population.size == population_size and have_tiers(population, tier_count)
 
-    population.sort_by(each_member => -each_member.score)
+    population.sort_by(each_member => (-each_member.score.0, -each_member.score.1))
     if has_converged(population) { break }
     for i in 0..population_size {
       child = member(objective, offspring(objective, population, i, edit rng), goal)
@@ -71,7 +71,7 @@ fn member(objective: Objective, sketches: [Sketch], goal: Goal?) -> Member {
   misses_goal = goal is some(aim) and not aim.is_met(teams)
   Member {
     sketches: sketches.sorted_by(sketch => sketch.threshold),
-    score: if misses_goal { F64.min_value() } else { candidate.profit },
+    score: if misses_goal { (F64.min_value(), F64.min_value()) } else { candidate.rank() },
     candidate,
   }
 }
@@ -80,9 +80,11 @@ fn member(objective: Objective, sketches: [Sketch], goal: Goal?) -> Member {
 fn has_converged(population: [Member]) -> Bool {
   require population.size == population_size
 
-  best = population[0].score
-  best - population[population_size / 2].score <= 1e-5 * best.abs()
+  (best, middle) = (population[0].score, population[population_size / 2].score)
+  is_close(best.0, middle.0) and is_close(best.1, middle.1)
 }
+
+fn is_close(best: F64, other: F64) -> Bool { (best - other).abs() <= 1e-5 * best.abs() }
 
 // Types may sell very different amounts, so a threshold is drawn from the range of one of them.
 // Low rates are likelier, since most good ones are below the margin. Offspring can go higher.

@@ -38,6 +38,7 @@ pub fn missed_goals(objective: Objective, plan: Plan) -> List<Goal> {
     invariant every entry in missed { entry.0.is_in(objective) }
 
     scenario = case.scenario
+    weight = if objective.measure is :worst_profit { 1.0 } else { case.chance.fraction() }
     for seller_index, seller in scenario.sellers {
       invariant every entry in missed { entry.0.is_in(objective) }
 
@@ -45,7 +46,7 @@ pub fn missed_goals(objective: Objective, plan: Plan) -> List<Goal> {
       goal = Goal { case_index, seller_index, least_effort }
       response = teams[case_index].responses[seller_index]
       earned = response.sales * scenario.margin.fraction() - response.pay
-      gain = case.chance.fraction() * (profit_ceiling(scenario, seller) - earned)
+      gain = weight * (profit_ceiling(scenario, seller) - earned)
       if gain > 0.0 and not goal.is_met(teams) { missed.push((goal, F64(seller.headcount) * gain)) }
     }
   }

@@ -70,14 +70,15 @@ fn search(scenario: Scenario, tuning: Tuning, as_json: Bool) -> Text {
     best: summarize(scenario, best_plan(scenario, tuning)),
   }
 
-  claim result == if as_json { json_text(expected) } else { report.compare(expected) }
+  claim result
+    == if as_json { json_text(expected) } else { report.compare(expected, tuning.worst_case) }
 
   plans = Comparison {
     starting: summarize(scenario, scenario.plan),
     best: summarize(scenario, best_plan(scenario, tuning)),
   }
 
-  if as_json { json_text(plans) } else { report.compare(plans) }
+  if as_json { json_text(plans) } else { report.compare(plans, tuning.worst_case) }
 }
 
 fn json_text<T: Json>(value: T) -> Text { json.pretty(json.encode(value)) + "\n" }

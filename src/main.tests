@@ -317,3 +317,43 @@ test "search gives up profit as described for a higher expected profit" with sce
       == CommandResult { stdout: "{reports}\nExpected profit rises by 238,200.\n" }
   })
 }
+
+test "--worst-case gives up expected profit for a higher worst profit" with scenarios {
+  with_tool(() => {
+    reports = both_reports(setbacks, reps_tier, `{"threshold": 0, "rate_percent": 10}`)
+    expect reports.ends_with("\nExpected profit: 700,000\nWorst profit: 700,000 (As described)\n")
+    expect run_command("search - --worst-case", input: with_what_ifs(reps, setbacks))
+      == CommandResult { stdout: "{reports}\nWorst profit rises by 700,000.\n" }
+  })
+}
+
+test "--worst-case raises the expected profit if no plan changes the worst" with scenarios {
+  what_ifs = `
+    {"name": "Harder work", "chance_percent": 30, "change_percent": {"cost": 30}},
+    {"name": "Exodus", "change_percent": {"offer": 1000}}
+    `
+  scenario = with_what_ifs(reps.replace(reps_tier, ""), what_ifs)
+  with_tool(() => {
+    reports = both_reports(what_ifs, "", `{"threshold": 200000, "rate_percent": 9}`)
+    expect reports.contains("\nExpected profit: 0\nWorst profit: 0 (As described)\n")
+    expect reports.ends_with("\nExpected profit: 930,000\nWorst profit: 0 (Exodus)\n")
+    expect run_command("search - --worst-case", input: scenario)
+      == CommandResult { stdout: "{reports}\nExpected profit rises by 930,000.\n" }
+  })
+}
+
+test "the last line is about the expected profit, unless --worst-case was given" with scenarios {
+  what_if = `{"name": "Harder work", "chance_percent": 30, "change_percent": {"cost": 30}}`
+  with_tool(() => {
+    expect run_command("search -", input: with_what_ifs(reps, what_if)).stdout
+      .ends_with("Worst profit: 930,000 (As described)\n\nExpected profit rises by 237,000.\n")
+  })
+}
+
+test "--worst-case and an empty list change nothing without what-ifs" with scenarios {
+  command = each("search - --tries 2", "search - --tries 2 --json")
+  with_tool(() => {
+    expect run_command("{command} --worst-case", input: with_what_ifs(textbook, ""))
+      == run_command(command, input: textbook)
+  })
+}

@@ -6,7 +6,7 @@ import ./rules { Rules, Sketch }
 import ./scenario { Scenario }
 import ./seller { Seller }
 
-pub type Measure = profit | expected_profit
+pub type Measure = profit | expected_profit | worst_profit
 
 // A case that counts toward the measure, as a scenario of its own.
 pub data Counted { chance: Percent, scenario: Scenario }
@@ -20,19 +20,26 @@ pub data Objective {
   sellers: List<Seller>,  // The types of every case, whose sales say where thresholds can matter.
 } where not cases.is_empty() and not sellers.is_empty()
 
-pub fn Objective.new(scenario: Scenario) -> Objective {
+pub fn Objective.new(scenario: Scenario, worst_case: Bool = false) -> Objective {
   claim result.rules == scenario.rules and result.base_pay == scenario.plan.base_pay
 
   described = scenario.with_team(scenario.sellers)
   var cases: List<Counted> = [Counted { chance: scenario.described_chance(), scenario: described }]
   var sellers: List<Seller> = scenario.sellers
   for case in scenario.what_ifs {
-    if case.chance == 0 { continue }
+    if case.chance == 0 and not worst_case { continue }
     cases.push(Counted { chance: case.chance, scenario: scenario.with_team(case.sellers) })
     sellers.extend(case.sellers)
   }
 
-  measure: Measure = if cases.size == 1 { :profit } else { :expected_profit }
+  measure: Measure = if cases.size == 1 {
+    :profit
+  } else if worst_case {
+    :worst_profit
+  } else {
+    :expected_profit
+  }
+
   Objective {
     measure,
     margin: scenario.margin,
@@ -43,8 +50,28 @@ pub fn Objective.new(scenario: Scenario) -> Objective {
   }
 }
 
-// If several cases count, the profit is the expected one.
-pub data Candidate { plan: Plan, profit: F64 }
+pub data Candidate {
+  plan: Plan,
+  profit: F64,       // If several cases count, this is the expected profit.
+  worst: F64 = 0.0,  // This is 0 for every plan, unless the measure is the worst profit.
+}
+
+// The better of two candidates has the higher rank.
+pub fn Candidate.rank(self) -> (F64, F64) { (@worst, @profit) }
+
+// Whether this adds more than a cent and a `share` to the other's worst profit, or to its profit
+// without lowering the worst.
+pub fn Candidate.gains_on(self, other: Candidate, share: F64) -> Bool {
+  is_a_gain(other.worst, @worst, share)
+    or (@worst >= other.worst and is_a_gain(other.profit, @profit, share))
+}
+
+fn is_a_gain(before: F64, after: F64, share: F64) -> Bool {
+  claim if result { before.ordered_bits() < after.ordered_bits() }
+
+  // The first test follows from the second, but makes the claim much quicker to prove.
+  after > before and after > before + max(0.01, share * before.abs())
+}
 
 pub fn Objective.fit(self, sketches: [Sketch]) -> Plan { @rules.fit(@base_pay, sketches) }
 
@@ -63,5 +90,6 @@ pub fn Objective.weigh(self, teams: [Forecast], take plan: Plan) -> Candidate {
     Prospect { chance: @cases[i].chance, profit: teams[i].profit.round_to(2) }
   }))
 
-  Candidate { plan, profit: overall.expected }
+  worst = if @measure is :worst_profit { overall.worst } else { 0.0 }
+  Candidate { plan, profit: overall.expected, worst }
 }

@@ -23,4 +23,20 @@ test "a plan is judged by the figures that its report shows" (
   plan = plan_from(sample)
   summary = summarize(scenario, plan)
   expect summary.expected_profit == Objective(scenario).judge(plan).profit
+
+  cautious = Objective(scenario, worst_case: true).judge(plan)
+  expect summary.worst_profit == cautious.worst and summary.expected_profit == cautious.profit
+}
+
+// Against a plan whose worst profit is 1,000,000, and whose expected profit is 2,000,000.
+fn gains(worst: F64, profit: F64) -> Bool {
+  plan = Plan { base_pay: 0 }
+  Candidate { plan, worst, profit }.gains_on(Candidate { plan, worst: 1e6, profit: 2e6 }, 1e-4)
+}
+
+test gains {
+  1_000_100.01, 1_500_000.0 => true
+  1_000_100.0, 2_000_200.0  => false
+  1_000_000.0, 2_000_200.01 => true
+  999_999.99, 9_000_000.0   => false
 }

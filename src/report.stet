@@ -7,17 +7,22 @@ import ./spread { Spread }
 import ./summary { Comparison, Summary, TypeSummary }
 import ./what_if { as_described }
 
-pub fn compare(plans: Comparison) -> Text {
+pub fn compare(plans: Comparison, worst_case: Bool = false) -> Text {
   claim never panics
 
   starting = describe("Starting plan", plans.starting)
   if plans.best.plan == plans.starting.plan { return "{starting}\nNo better plan was found.\n" }
 
   best = describe("Best plan found", plans.best)
-  "{starting}\n\n{best}\n{rise(plans.starting, plans.best)}.\n"
+  "{starting}\n\n{best}\n{rise(plans.starting, plans.best, worst_case)}.\n"
 }
 
-fn rise(starting: Summary, best: Summary) -> Text {
+fn rise(starting: Summary, best: Summary, worst_case: Bool) -> Text {
+  worst_profits = (starting.worst_profit, best.worst_profit)
+  if worst_case and worst_profits is (some(before), some(after)) and after > before {
+    return "Worst profit rises by {money(after - before)}"
+  }
+
   if (starting.expected_profit, best.expected_profit) is (some(before), some(after)) {
     return "Expected profit rises by {money(after - before)}"
   }

@@ -2,7 +2,7 @@
 import cli
 import parallel
 import random { Rng }
-import ./climb { assess, best_without_one_tier, climb }
+import ./climb { assess, climb, without_one_tier }
 import ./evolve { evolve }
 import ./forecast { forecast }
 import ./goal { missed_goals }
@@ -15,8 +15,9 @@ import ./summary { summarize }
 pub type Tries = Int where 1 <= it <= 1_000_000
 
 pub data Tuning {
-  seed: Int = 1,     // the same seed always finds the same plan
-  tries: Tries = 8,  // separate searches for each number of tiers
+  seed: Int = 1,             // the same seed always finds the same plan
+  tries: Tries = 8,          // separate searches for each number of tiers
+  worst_case: Bool = false,  // look for the highest worst profit over the what-ifs
 }
 
 pub Tuning is cli.Cli
@@ -28,17 +29,9 @@ pub fn best_plan(scenario: Scenario, tuning: Tuning) -> Plan {
   claim terminates
   claim never panics except ["deep recursion"]  // The search for an effort goes 50 calls deep.
   claim scenario.rules.allows(result) and result.base_pay == scenario.plan.base_pay
-  claim result == scenario.plan
-    or if scenario.what_ifs.any(case => case.chance > 0) {
-      exceeds(
-        summarize(scenario, result).expected_profit,
-        summarize(scenario, scenario.plan).expected_profit,
-      )
-    } else {
-      forecast(scenario, result).profit > forecast(scenario, scenario.plan).profit
-    }
+  claim result == scenario.plan or is_better(scenario, tuning.worst_case, result)
 
-  objective = Objective(scenario)
+  objective = Objective(scenario, tuning.worst_case)
   found = scenario.rules.fit(scenario.plan.base_pay, propose(objective, scenario.plan, tuning))
   if beats_own_plan(scenario, objective.measure, found) { found } else { scenario.plan }
 }
@@ -51,7 +44,29 @@ fn beats_own_plan(scenario: Scenario, measure: Measure, plan: Plan) -> Bool {
   }
 
   (found, own) = (summarize(scenario, plan), summarize(scenario, scenario.plan))
-  (found.expected_profit, own.expected_profit) is (some(after), some(before)) and after > before
+  (after, before) = if measure is :worst_profit and found.worst_profit != own.worst_profit {
+    (found.worst_profit, own.worst_profit)
+  } else {
+    (found.expected_profit, own.expected_profit)
+  }
+
+  (after, before) is (some(more), some(less)) and more > less
+}
+
+// Whether a plan beats the scenario's own, by the measure that was chosen.
+spec fn is_better(scenario: Scenario, worst_case: Bool, plan: Plan) -> Bool {
+  if not (scenario.rules.allows(plan) and scenario.rules.allows(scenario.plan)) { return false }
+
+  (found, own) = (summarize(scenario, plan), summarize(scenario, scenario.plan))
+  expects_more = exceeds(found.expected_profit, own.expected_profit)
+  if worst_case and not scenario.what_ifs.is_empty() {
+    exceeds(found.worst_profit, own.worst_profit)
+      or (found.worst_profit == own.worst_profit and expects_more)
+  } else if scenario.what_ifs.any(case => case.chance > 0) {
+    expects_more
+  } else {
+    forecast(scenario, plan).profit > forecast(scenario, scenario.plan).profit
+  }
 }
 
 spec fn exceeds(figure: F64?, other: F64?) -> Bool {
@@ -69,14 +84,12 @@ fn propose(objective: Objective, start: Plan, tuning: Tuning) -> List<Sketch> {
   }
 
   improved = simplify(objective, climb(objective, assess(objective, sketch_of(start))))
-  sketch_of(if improved.profit > best.profit { improved.plan } else { best.plan })
+  sketch_of(if improved.rank() > best.rank() { improved.plan } else { best.plan })
 }
 
 // Under uncertain sales another tier nearly always gains something, but a plan that's harder to
 // explain should earn at least 0.01% more.
-fn is_worthwhile(longer: Candidate, shorter: Candidate) -> Bool {
-  longer.profit > shorter.profit + max(0.01, 1e-4 * shorter.profit.abs())
-}
+fn is_worthwhile(longer: Candidate, shorter: Candidate) -> Bool { longer.gains_on(shorter, 1e-4) }
 
 // Drops tiers that aren't worthwhile, such as one that nobody reaches.
 fn simplify(objective: Objective, take start: Candidate) -> Candidate {
@@ -84,9 +97,9 @@ fn simplify(objective: Objective, take start: Candidate) -> Candidate {
   loop {
     decreases current.plan.tiers.size
 
-    shorter = best_without_one_tier(objective, current.plan) else return current
-    if is_worthwhile(current, shorter) { return current }
-    current = shorter
+    var as_good = without_one_tier(objective, current.plan)
+    as_good.retain(shorter => not is_worthwhile(current, shorter))
+    current = as_good.max_by(shorter => shorter.rank()) else return current
   }
 }
 
@@ -108,7 +121,7 @@ fn best_of_tries(
     climb(objective, evolve(objective, tier_count, known, none, edit stream))
   })
 
-  goals = missed_goals(objective, most_profitable(found).plan)
+  goals = missed_goals(objective, best_of(found).plan)
   if not goals.is_empty() {
     found.append(parallel.filled_by(tries.ceil_div(2), index => {
       var stream = random.stream(seed, tries + index)
@@ -117,11 +130,11 @@ fn best_of_tries(
     }))
   }
 
-  simplify(objective, most_profitable(found))
+  simplify(objective, best_of(found))
 }
 
-fn most_profitable(found: [Candidate]) -> Candidate {
+fn best_of(found: [Candidate]) -> Candidate {
   require not found.is_empty()
 
-  found.max_by(candidate => candidate.profit) else panic("there's at least one try")
+  found.max_by(candidate => candidate.rank()) else panic("there's at least one try")
 }

@@ -3,7 +3,6 @@ import ./rules { Rules }
 import ./samples { SellerSample, flat_rate, scenario_with, seller_from, textbook_seller }
 import ./scenario { Case }
 import ./seller { Seller }
-import ./summary { Summary }
 import ./what_if { Changes }
 
 const quick = Tuning { tries: 2 }
@@ -61,9 +60,9 @@ test "a seed always finds the same plan" {
 
 const coarse = Rules { max_tiers: 2, max_rate: 20, threshold_step: 200_000, rate_step: 4 }
 
-// Tries every plan that `coarse` allows, up to thresholds that these types can't reach.
-fn best_profit_of_all(scenario: Scenario) -> F64 {
-  var best = F64.min_value()
+// Every plan that `coarse` allows, up to thresholds that these types can't reach.
+fn every_plan() -> List<Plan> {
+  var plans = List<Plan>()
   for high in 1..=12 {
     for low in 0..high {
       for rates in 0..36 {
@@ -71,12 +70,16 @@ fn best_profit_of_all(scenario: Scenario) -> F64 {
           Tier { threshold: low * 200_000, rate: Hundredths(rates / 6 * 4) },
           Tier { threshold: high * 200_000, rate: Hundredths(rates % 6 * 4) },
         ]
-        best = max(best, forecast(scenario, Plan { base_pay: 30_000, tiers }).profit)
+        plans.push(Plan { base_pay: 30_000, tiers })
       }
     }
   }
 
-  best
+  plans
+}
+
+fn highest_of_all(figure: fn(Plan) -> F64) -> F64 {
+  every_plan().map(figure).max() else panic("there are plans")
 }
 
 fn random_seller(edit rng: Rng) -> Seller {
@@ -97,7 +100,7 @@ test "on a grid that's small enough to list, the search finds the best plan of a
   var rng = random.new(each(0..12))
   team = scenario_with([random_seller(edit rng), random_seller(edit rng), random_seller(edit rng)])
   scenario = with_rules(team, coarse)
-  best = best_profit_of_all(scenario)
+  best = highest_of_all(plan => forecast(scenario, plan).profit)
   expect search(scenario, Tuning {}).profit.is_near(best, 1e-4 * best.abs())
 }
 
@@ -228,9 +231,12 @@ fn with_what_ifs(take scenario: Scenario, what_ifs: [(Percent, Changes)]) -> Sce
   scenario
 }
 
-fn report_on(scenario: Scenario, plan: Plan) -> Summary {
+// The worst or the expected profit, as it's reported.
+fn measured(scenario: Scenario, plan: Plan, worst_case: Bool) -> F64 {
   if scenario.rules.breach(plan) is some(breach) { panic("the plan {breach.message}") }
-  summarize(scenario, plan)
+  summary = summarize(scenario, plan)
+  figure = if worst_case { summary.worst_profit } else { summary.expected_profit }
+  figure else panic("the scenario has what-ifs")
 }
 
 test "what-ifs that have no chance don't change the plan that's found" {
@@ -246,6 +252,16 @@ test "a tier that only a what-if reaches is found, and judged by the expected pr
   scenario = with_what_ifs(team, [(100, Changes { sales: 1000 })])
 
   // The margin on 11,000,000, less the base pay and the cost of full effort.
-  found = report_on(scenario, search(scenario).plan)
-  expect found.expected_profit is some(profit) and 2_679_000.0 <= profit <= 2_680_000.0
+  expect 2_679_000.0 <= measured(scenario, search(scenario).plan, false) <= 2_680_000.0
+}
+
+test "on a small grid, the search finds the best plan of all by either measure" {
+  set_time_limit(120s)
+  worst_case = each(false, true)
+  var rng = random.new(each(0..4))
+  team = with_rules(scenario_with([random_seller(edit rng), random_seller(edit rng)]), coarse)
+  scenario = with_what_ifs(team, [(40, Changes { sales: -15 }), (0, Changes { cost: 40 })])
+  best = highest_of_all(plan => measured(scenario, plan, worst_case))
+  found = search(scenario, Tuning { worst_case }).plan
+  expect measured(scenario, found, worst_case).is_near(best, 1e-4 * best.abs())
 }
