@@ -4,11 +4,11 @@
 // run along one. Moving a single threshold or rate falls off it, but the differences between good
 // plans point along it.
 import random { Rng }
-import ./goal { Goal }
+import ./goal { Goal, are_in }
 import ./objective { Candidate, Objective }
 import ./rules { Sketch }
 
-// The score is the candidate's rank, or lower than any rank if the plan misses the goal.
+// The score is the candidate's rank, or lower than any rank if the plan misses a goal.
 data Member { sketches: List<Sketch>, candidate: Candidate, score: (F64, F64) }
 
 const population_size = 40
@@ -18,26 +18,26 @@ const generations_per_tier = 150
 const max_tiers_with_generations = 3
 const crossover_chance = 0.9
 
-// A quarter of the population starts from as many of the `known` tiers as fit. With a goal, any
-// plan that meets it is preferred to any that doesn't, even at a loss.
+// A quarter of the population starts from as many of the `known` tiers as fit. A plan that meets
+// more of the goals is preferred to one that meets fewer, even at a loss.
 pub fn evolve(
   objective: Objective,
   tier_count: Int,
   known: [Sketch],
-  goal: Goal?,
+  goals: [Goal],
   edit rng: Rng,
 ) -> Candidate {
   require tier_count >= 1
-  require if goal is some(aim) { aim.is_in(objective) }
+  proved require are_in(goals, objective)
 
   var population = List<Member>()
   for i in 0..population_size {
     invariant population.size == i and have_tiers(population, tier_count)
 
     var sketches = if i % 4 == 0 { copy known.first_items(tier_count) } else { List<Sketch>() }
-    while sketches.size < tier_count { sketches.push(random_sketch(objective, goal, edit rng)) }
+    while sketches.size < tier_count { sketches.push(random_sketch(objective, goals, edit rng)) }
 
-    population.push(member(objective, sketches, goal))
+    population.push(member(objective, sketches, goals))
   }
 
   for _ in 0..generations_per_tier * min(tier_count, max_tiers_with_generations) {
@@ -46,7 +46,7 @@ pub fn evolve(
     population.sort_by(each_member => (-each_member.score.0, -each_member.score.1))
     if has_converged(population) { break }
     for i in 0..population_size {
-      child = member(objective, offspring(objective, population, i, edit rng), goal)
+      child = member(objective, offspring(objective, population, i, edit rng), goals)
       if child.score >= population[i].score { population[i] = child }
     }
   }
@@ -60,18 +60,18 @@ spec fn have_tiers(population: [Member], count: Int) -> Bool {
 }
 
 // Sorting the tiers means that the same position plays a similar part in every member.
-fn member(objective: Objective, sketches: [Sketch], goal: Goal?) -> Member {
-  require if goal is some(aim) { aim.is_in(objective) }
+fn member(objective: Objective, sketches: [Sketch], goals: [Goal]) -> Member {
+  proved require are_in(goals, objective)
 
   claim result.sketches.size == sketches.size
 
   plan = objective.fit(sketches)
   teams = objective.forecasts(plan)
   candidate = objective.weigh(teams, plan)
-  misses_goal = goal is some(aim) and not aim.is_met(teams)
+  misses = goals.count(goal => not goal.is_met(teams))
   Member {
     sketches: sketches.sorted_by(sketch => sketch.threshold),
-    score: if misses_goal { (F64.min_value(), F64.min_value()) } else { candidate.rank() },
+    score: if misses > 0 { (F64.min_value(), -F64(misses)) } else { candidate.rank() },
     candidate,
   }
 }
@@ -89,10 +89,10 @@ fn is_close(best: F64, other: F64) -> Bool { (best - other).abs() <= 1e-5 * best
 // Types may sell very different amounts, so a threshold is drawn from the range of one of them.
 // Low rates are likelier, since most good ones are below the margin. Offspring can go higher.
 // Meeting a goal may take any rate, as when the lowest one that's allowed is far above the margin.
-fn random_sketch(objective: Objective, goal: Goal?, edit rng: Rng) -> Sketch {
+fn random_sketch(objective: Objective, goals: [Goal], edit rng: Rng) -> Sketch {
   sales = objective.sellers[rng.below(objective.sellers.size)].sales(1.0)
   max_rate = F64(objective.rules.max_rate)
-  top_rate = if goal is none { min(max_rate, 2.0 * F64(objective.margin)) } else { max_rate }
+  top_rate = if goals.is_empty() { min(max_rate, 2.0 * F64(objective.margin)) } else { max_rate }
   Sketch {
     threshold: rng.float() * (sales.median + 2.0 * sales.deviation),
     rate: rng.float().powi(2) * top_rate,

@@ -26,32 +26,84 @@ pub fn Goal.is_met(self, teams: [Forecast]) -> Bool {
   response.verdict is not :leaves and response.effort >= @least_effort
 }
 
-// Each type's goal is half of the effort that it would give for the whole margin. These are the
-// goals that the plan misses and that could add to profit, starting with the one that could add
-// most.
-pub fn missed_goals(objective: Objective, plan: Plan) -> List<Goal> {
-  claim every goal in result { goal.is_in(objective) }
+// The goals that one try has to meet together.
+pub type Aim = List<Goal>
+
+// What to try next, given the best plan so far. First come up to `limit` of each case's missed
+// goals, one at a time. But a plan that keeps a type in one case may lose it in another, and the
+// worst profit only rises if every bad case is mended. So with several cases, each of those types
+// is also to be kept in all of them, and then every type is.
+pub fn aims(objective: Objective, plan: Plan, limit: Size) -> List<Aim> {
+  claim every aim in result { are_in(aim, objective) }
 
   teams = objective.forecasts(plan)
+  var every_goal = List<Goal>(), missed = List<Goal>()
+  for case_index in 0..objective.cases.size {
+    invariant are_in(every_goal, objective) and are_in(missed, objective)
+
+    goals = goals_of(objective, case_index)
+    missed.extend(missed_goals(objective, goals, teams).first_items(limit))
+    every_goal.extend(goals.filter(goal => goal.is_worth_meeting(objective)))
+  }
+
+  var found: List<Aim> = missed.map(goal => List.filled(1, goal))
+  if objective.cases.size == 1 or missed.is_empty() { return found }
+
+  for goal in missed {
+    invariant every aim in found { are_in(aim, objective) }
+
+    found.push_unique(every_goal.filter(other => other.seller_index == goal.seller_index))
+  }
+
+  found.push_unique(every_goal)
+  found
+}
+
+pub spec fn are_in(goals: [Goal], objective: Objective) -> Bool {
+  every goal in goals { goal.is_in(objective) }
+}
+
+// Each type's goal is half of the effort that it would give for the whole margin.
+fn goals_of(objective: Objective, case_index: Size) -> List<Goal> {
+  require case_index < objective.cases.size
+
+  claim are_in(result, objective)
+
+  scenario = objective.cases[case_index].scenario
+  List.filled_by(scenario.sellers.size, seller_index => {
+    effort = scenario.sellers[seller_index].best_choice(whole_margin(scenario)).effort
+    Goal { case_index, seller_index, least_effort: effort / 2.0 }
+  })
+}
+
+// The goals that are missed and could add to profit, starting with the one that could add most.
+fn missed_goals(objective: Objective, goals: [Goal], teams: [Forecast]) -> List<Goal> {
+  proved require are_in(goals, objective), objective.is_forecast_by(teams)
+
+  claim are_in(result, objective)
+
   var missed = List<(Goal, F64)>()
-  for case_index, case in objective.cases {
+  for goal in goals {
     invariant every entry in missed { entry.0.is_in(objective) }
 
-    scenario = case.scenario
-    weight = if objective.measure is :worst_profit { 1.0 } else { case.chance.fraction() }
-    for seller_index, seller in scenario.sellers {
-      invariant every entry in missed { entry.0.is_in(objective) }
-
-      least_effort = seller.best_choice(whole_margin(scenario)).effort / 2.0
-      goal = Goal { case_index, seller_index, least_effort }
-      response = teams[case_index].responses[seller_index]
-      earned = response.sales * scenario.margin.fraction() - response.pay
-      gain = weight * (profit_ceiling(scenario, seller) - earned)
-      if gain > 0.0 and not goal.is_met(teams) { missed.push((goal, F64(seller.headcount) * gain)) }
-    }
+    scenario = objective.cases[goal.case_index].scenario
+    response = teams[goal.case_index].responses[goal.seller_index]
+    seller = scenario.sellers[goal.seller_index]
+    earned = response.sales * scenario.margin.fraction() - response.pay
+    gain = profit_ceiling(scenario, seller) - earned
+    if gain > 0.0 and not goal.is_met(teams) { missed.push((goal, F64(seller.headcount) * gain)) }
   }
 
   missed.sorted_by(((_, gain)) => -gain).map(((goal, _)) => goal)
+}
+
+// Whether the type could make a profit, or would stay under any plan.
+fn Goal.is_worth_meeting(self, objective: Objective) -> Bool {
+  require @is_in(objective)
+
+  scenario = objective.cases[@case_index].scenario
+  seller = scenario.sellers[@seller_index]
+  profit_ceiling(scenario, seller) > 0.0 or seller.outside_offer <= objective.base_pay
 }
 
 // Pays people all that their sales earn, so that they weigh an effort as the company would.

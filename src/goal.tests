@@ -2,10 +2,12 @@ import ./forecast { forecast }
 import ./samples {
   PlanSample, SellerSample, flat_rate, plan_from, scenario_with, seller_from, textbook_seller,
 }
+import ./scenario { Case }
 
 // For the whole margin of 25%, the textbook type would give full effort, which creates 210,000.
 fn goals_at(plan: Plan, take sellers: List<Seller>) -> List<Int> {
-  missed_goals(Objective(scenario_with(sellers)), plan).map(goal => goal.seller_index)
+  aims(Objective(scenario_with(sellers)), plan, 4)
+    .flat_map(aim => aim.map(goal => goal.seller_index))
 }
 
 test "a goal is missed by leaving, or by giving under half the effort that the margin buys" {
@@ -33,4 +35,19 @@ test "no plan earns more than the ceiling from someone who stays" (
   if team.responses[0].verdict is not :leaves {
     expect team.profit <= profit_ceiling(scenario, seller) + 0.01
   }
+}
+
+test "a type that a what-if loses is aimed at there, then in every case that it could pay in" {
+  offered: List<List<Seller>> = [209_000, 211_000].map(outside_offer => {
+    List.filled(1, textbook_seller()) + [Seller { ..textbook_seller(), outside_offer }]
+  })
+
+  scenario = Scenario {
+    ..scenario_with([textbook_seller(), textbook_seller()]),
+    what_ifs: offered.map(sellers => Case { name: "Poaching", chance: 10, sellers }),
+  }
+
+  found = aims(Objective(scenario), flat_rate(10), 4)
+  expect found.map(aim => aim.map(goal => "{goal.case_index}:{goal.seller_index}").join(" "))
+    == ["1:1", "0:1 1:1", "0:0 0:1 1:0 1:1 2:0"]
 }

@@ -78,7 +78,15 @@ pub fn Objective.fit(self, sketches: [Sketch]) -> Plan { @rules.fit(@base_pay, s
 pub fn Objective.judge(self, take plan: Plan) -> Candidate { @weigh(@forecasts(plan), plan) }
 
 pub fn Objective.forecasts(self, plan: Plan) -> List<Forecast> {
+  claim @is_forecast_by(result)
+
   @cases.map(case => forecast(case.scenario, plan))
+}
+
+// Whether there's a response for each type of each case.
+pub spec fn Objective.is_forecast_by(self, teams: [Forecast]) -> Bool {
+  teams.size == @cases.size
+    and every i, team in teams { team.responses.size == @cases[i].scenario.sellers.size }
 }
 
 // `teams` has the plan's forecast for each case.

@@ -5,7 +5,7 @@ import random { Rng }
 import ./climb { assess, climb, without_one_tier }
 import ./evolve { evolve }
 import ./forecast { forecast }
-import ./goal { missed_goals }
+import ./goal { aims }
 import ./objective { Candidate, Measure, Objective }
 import ./plan { Plan }
 import ./rules { Sketch, sketch_of }
@@ -105,6 +105,7 @@ fn simplify(objective: Objective, take start: Candidate) -> Candidate {
 
 // Half of the tries build on the best plan so far, and half start afresh. If the best of them gets
 // too little from some types, half as many again are shared out among those types' goals.
+// Several cases may have more goals than that, and then each gets a try.
 fn best_of_tries(
   objective: Objective,
   tier_count: Int,
@@ -118,15 +119,15 @@ fn best_of_tries(
   var found = parallel.filled_by(tries, index => {
     var stream = random.stream(seed, index)
     known = if index % 2 == 0 { sketch_of(so_far) } else { List<Sketch>() }
-    climb(objective, evolve(objective, tier_count, known, none, edit stream))
+    climb(objective, evolve(objective, tier_count, known, [], edit stream))
   })
 
-  goals = missed_goals(objective, best_of(found).plan)
-  if not goals.is_empty() {
-    found.append(parallel.filled_by(tries.ceil_div(2), index => {
+  targets = aims(objective, best_of(found).plan, tries.ceil_div(2))
+  if not targets.is_empty() {
+    found.append(parallel.filled_by(max(tries.ceil_div(2), targets.size), index => {
       var stream = random.stream(seed, tries + index)
-      goal = goals[index % goals.size]
-      climb(objective, evolve(objective, tier_count, sketch_of(so_far), goal, edit stream))
+      goals = targets[index % targets.size]
+      climb(objective, evolve(objective, tier_count, sketch_of(so_far), goals, edit stream))
     }))
   }
 

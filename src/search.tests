@@ -265,3 +265,63 @@ test "on a small grid, the search finds the best plan of all by either measure" 
   found = search(scenario, Tuning { worst_case }).plan
   expect measured(scenario, found, worst_case).is_near(best, 1e-4 * best.abs())
 }
+
+test "a type that's only just worth its offer in a what-if is kept there" {
+  worst_case = each(false, true)
+
+  // As described it's either well worth keeping or not worth it at all. Both change to 209,000.
+  (outside_offer, offer) = each((190_000, 10), (220_000, -5))
+  team = scenario_with([Seller { ..textbook_seller(), headcount: 100, outside_offer }])
+  scenario = with_what_ifs(team, [(99, Changes { offer: Hundredths(offer) })])
+  found = search(scenario, Tuning { ..quick, worst_case }).plan
+  expect forecast(scenario.with_team(scenario.what_ifs[0].sellers), found).profit >= 99_000.0
+}
+
+test "a type that every case loses doesn't crowd out one that's worth keeping in just one" {
+  worst_case = each(false, true)
+  dear = Seller { ..textbook_seller(), headcount: 100, outside_offer: 220_000 }
+
+  // The second type would make a profit, but any plan that keeps it overpays the third.
+  fixed = Seller { ..textbook_seller(), sales_at_no_effort: 50_000, sales_at_full_effort: 50_000 }
+  others: List<Seller> = [
+    Seller { ..fixed, headcount: 50, outside_offer: 6000 },
+    Seller { ..fixed, headcount: 100 },
+  ]
+  var scenario = Scenario {
+    ..scenario_with(others + [dear]),
+    rules: Rules { max_tiers: 1 },
+    plan: Plan { base_pay: 0 },
+  }
+
+  scenario = with_what_ifs(scenario, List.filled(3, (20, Changes {})))
+  sellers = others + [Seller { ..dear, outside_offer: 209_000 }]
+  scenario.what_ifs.push(Case { name: "Cheaper", chance: 10, sellers })
+
+  found = search(scenario, Tuning { worst_case }).plan
+  expect measured(scenario, found, false) >= 1_250_000.0 + 9900.0
+}
+
+test "a type that's only just profitable in several what-ifs is kept in all of them at once" {
+  seller = Seller {
+    ..textbook_seller(),
+    headcount: 100,
+    sales_at_full_effort: 800_000,
+    full_effort_cost: 20_144,
+    cost_steepness: 1.0,
+    outside_offer: 63_955,
+  }
+
+  rules = Rules { max_tiers: 1 }
+  team = Scenario { margin: 14, rules, plan: Plan { base_pay: 30_349 }, sellers: [seller] }
+  scenario = with_what_ifs(team, [
+    (20, Changes { cost: 136.01 }),
+    (20, Changes { sales: -24.6 }),
+    (20, Changes { cost: 137.38 }),
+    (20, Changes { cost: 136.62 }),
+    (20, Changes { offer: 42.86 }),
+  ])
+
+  // At the highest cost, no plan earns more than 112,000 - 47,818 - 63,955 from each person.
+  found = search(scenario, Tuning { worst_case: true }).plan
+  expect measured(scenario, found, true) >= 0.99 * 22_700.0
+}
