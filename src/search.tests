@@ -325,3 +325,27 @@ test "a type that's only just profitable in several what-ifs is kept in all of t
   found = search(scenario, Tuning { worst_case: true }).plan
   expect measured(scenario, found, true) >= 0.99 * 22_700.0
 }
+
+test "a cap that leaves the worst profit alone is kept if it adds enough to the expected one" {
+  rules = Rules { max_tiers: 3, max_rate: 10, threshold_step: 1_000_000, rate_step: 1 }
+  (chance, tier_count) = each((50, 2), (1, 1), (0, 1))
+
+  // In the boom a cap saves 100,000 of pay for each 1,000,000 of sales, which come at no effort.
+  lucky = Seller { ..textbook_seller(), sales_at_no_effort: 1_000_000, outside_offer: 130_000 }
+  team = with_rules(scenario_with([lucky]), rules)
+  scenario = with_what_ifs(team, [(Hundredths.units(chance), Changes { sales: 100 })])
+  found = search(scenario, Tuning { ..quick, worst_case: true }).plan
+  expect measured(scenario, found, true) == 120_000.0 and found.tiers.size == tier_count
+}
+
+test "a plan that's only matched is kept as it was written, by either measure" {
+  tiers: List<Tier> = [Tier { threshold: 0, rate: 10 }, Tier { threshold: 10_000_000, rate: 3 }]
+  team = Scenario {
+    ..scenario_with([textbook_seller()]),
+    rules: Rules { max_tiers: 2, threshold_step: 10_000_000 },
+    plan: Plan { base_pay: 30_000, tiers },
+  }
+
+  scenario = with_what_ifs(team, [(33.33, Changes {})])
+  expect search(scenario, Tuning { ..quick, worst_case: each(false, true) }).plan == team.plan
+}

@@ -7,8 +7,8 @@ import subprocess
 LARGEST = 10 ** 12
 
 
-def run(command, rules, plan, types):
-    scenario = {"margin_percent": 25, "rules": rules, "plan": plan, "types": types}
+def run(command, rules, plan, types, **more):
+    scenario = {"margin_percent": 25, "rules": rules, "plan": plan, "types": types, **more}
     return json.loads(subprocess.check_output(
         [os.environ["PROGRAM"], command, "-", "--json"], input=json.dumps(scenario).encode()))
 
@@ -46,3 +46,10 @@ thresholds = [tier["threshold"] for tier in plans["best"]["plan"]["tiers"]]
 assert 1 <= len(thresholds) <= 3 and thresholds == sorted(set(thresholds)), thresholds
 assert all(isinstance(threshold, int) for threshold in thresholds), thresholds
 assert plans["best"]["profit"] > plans["starting"]["profit"]
+
+# Ten thousand what-ifs share all of the chance. The type leaves in those that add over 50%.
+what_ifs = [{"name": f"Offer {i}", "chance_percent": 0.01, "change_percent": {"offer": i / 100}}
+            for i in range(1, 10001)]
+fixed = seller("Fixed", 20000, uncertainty_percent=0, outside_offer=40000)
+report = run("evaluate", {"max_tiers": 0}, {"base_pay": 60000}, [fixed], what_ifs=what_ifs)
+assert (report["profit"], report["expected_profit"], report["worst_profit"]) == (40000, 20000, 0)
