@@ -22,11 +22,16 @@ pub data Objective {
 
 pub fn Objective.new(scenario: Scenario, worst_case: Bool = false) -> Objective {
   claim result.rules == scenario.rules and result.base_pay == scenario.plan.base_pay
+  claim (result.measure is :worst_profit) == (worst_case and not scenario.what_ifs.is_empty())
+  claim (result.measure is :expected_profit)
+    == (not worst_case and scenario.what_ifs.any(case => case.chance > 0))
 
   described = scenario.with_team(scenario.sellers)
   var cases: List<Counted> = [Counted { chance: scenario.described_chance(), scenario: described }]
   var sellers: List<Seller> = scenario.sellers
-  for case in scenario.what_ifs {
+  for i, case in scenario.what_ifs {
+    invariant (cases.size > 1) == any k in 0..i { worst_case or scenario.what_ifs[k].chance > 0 }
+
     if case.chance == 0 and not worst_case { continue }
     cases.push(Counted { chance: case.chance, scenario: scenario.with_team(case.sellers) })
     sellers.extend(case.sellers)

@@ -23,7 +23,11 @@ pub data Scenario {
 
 const default_coasting_below: Percent = 25
 
-fn total_chance(cases: [Case]) -> Hundredths { cases.sum(case => case.chance) }
+fn total_chance(cases: [Case]) -> Hundredths {
+  claim if cases.is_empty() { result == 0 }
+
+  cases.sum(case => case.chance)
+}
 
 pub fn Scenario.described_chance(self) -> Percent { 100 - total_chance(@what_ifs) }
 

@@ -86,12 +86,54 @@ spec fn TypeSummary.counts_only_if_staying(self, seller: Seller, plan: Plan) -> 
   }
 }
 
+spec fn Summary.has_figures(
+  self,
+  profit: F64,
+  sales: F64,
+  pay: F64,
+  spread: Spread?,
+  types: [TypeSummary],
+) -> Bool {
+  identical((@profit, @sales, @pay), (profit, sales, pay))
+    and @pay_spread == spread
+    and identical(@types[..], types)
+}
+
+// Whether these are the figures of a scenario that has the case's types written in.
+spec fn CaseSummary.shows(self, scenario: Scenario, plan: Plan, case: Case) -> Bool {
+  (@name, @chance) == (case.name, case.chance)
+    and scenario.rules.allows(plan)
+    and summarize_team(scenario.with_team(case.sellers), plan)
+      .has_figures(@profit, @sales, @pay, @pay_spread, @types)
+}
+
+// The worst profit is the least of any case, and the expected one is between that and the most.
+spec fn Summary.sums_up_its_cases(self) -> Bool {
+  worst = @worst_profit else return false
+  expected = @expected_profit else return false
+  (identical(worst, @profit) or any case in @what_ifs { identical(worst, case.profit) })
+    and not (@profit < worst)
+    and (every case in @what_ifs { not (case.profit < worst) })
+    and not (expected < worst)
+    and (not (expected > @profit) or any case in @what_ifs { not (expected > case.profit) })
+}
+
 pub fn summarize(scenario: Scenario, plan: Plan) -> Summary {
   // Every plan that's reported comes through here.
   proved require scenario.rules.allows(plan)
 
   claim terminates
   claim never panics except ["deep recursion"]
+
+  // What-ifs change nothing that's reported as described.
+  spec alone = summarize_team(scenario, plan)
+  claim result.plan == plan
+    and result.has_figures(alone.profit, alone.sales, alone.pay, alone.pay_spread, alone.types)
+  claim if scenario.what_ifs.is_empty() { identical(result, alone) }
+
+  claim result.what_ifs.size == scenario.what_ifs.size
+  claim every i, row in result.what_ifs { row.shows(scenario, plan, scenario.what_ifs[i]) }
+  claim if not scenario.what_ifs.is_empty() { result.sums_up_its_cases() }
 
   described = summarize_team(scenario, plan)
   if scenario.what_ifs.is_empty() { return described }
@@ -115,6 +157,8 @@ pub fn summarize(scenario: Scenario, plan: Plan) -> Summary {
 
 fn summarize_case(scenario: Scenario, plan: Plan, case: Case) -> CaseSummary {
   proved require scenario.rules.allows(plan)
+
+  claim result.shows(scenario, plan, case)
 
   team = summarize_team(scenario.with_team(case.sellers), plan)
   CaseSummary {
