@@ -6,10 +6,13 @@
 import random { Rng }
 import ./goal { Goal, are_in }
 import ./objective { Candidate, Objective }
+import ./plan { Plan }
 import ./rules { Sketch }
 
-// The score is the candidate's rank, or lower than any rank if the plan misses a goal.
-data Member { sketches: List<Sketch>, candidate: Candidate, score: (F64, F64) }
+// The plan's rank, or lower than any rank if it misses a goal.
+type Score = (F64, F64)
+
+data Member { sketches: List<Sketch>, plan: Plan, score: Score }
 
 const population_size = 40
 const generations_per_tier = 150
@@ -30,14 +33,15 @@ pub fn evolve(
   require tier_count >= 1
   proved require are_in(goals, objective)
 
-  var population = List<Member>()
+  // As the members draw together, many of their offspring round to a plan that's been scored.
+  var population = List<Member>(), scores = Map<Plan, Score>()
   for i in 0..population_size {
     invariant population.size == i and have_tiers(population, tier_count)
 
     var sketches = if i % 4 == 0 { copy known.first_items(tier_count) } else { List<Sketch>() }
     while sketches.size < tier_count { sketches.push(random_sketch(objective, goals, edit rng)) }
 
-    population.push(member(objective, sketches, goals))
+    population.push(member(objective, sketches, goals, edit scores))
   }
 
   for _ in 0..generations_per_tier * min(tier_count, max_tiers_with_generations) {
@@ -46,13 +50,13 @@ pub fn evolve(
     population.sort_by(each_member => (-each_member.score.0, -each_member.score.1))
     if has_converged(population) { break }
     for i in 0..population_size {
-      child = member(objective, offspring(objective, population, i, edit rng), goals)
+      child = member(objective, offspring(objective, population, i, edit rng), goals, edit scores)
       if child.score >= population[i].score { population[i] = child }
     }
   }
 
   best = population.max_by(each_member => each_member.score) else panic("it has members")
-  best.candidate
+  objective.judge(best.plan)
 }
 
 spec fn have_tiers(population: [Member], count: Int) -> Bool {
@@ -60,20 +64,27 @@ spec fn have_tiers(population: [Member], count: Int) -> Bool {
 }
 
 // Sorting the tiers means that the same position plays a similar part in every member.
-fn member(objective: Objective, sketches: [Sketch], goals: [Goal]) -> Member {
+fn member(
+  objective: Objective,
+  sketches: [Sketch],
+  goals: [Goal],
+  edit scores: Map<Plan, Score>,
+) -> Member {
   proved require are_in(goals, objective)
 
   claim result.sketches.size == sketches.size
 
   plan = objective.fit(sketches)
+  score = scores.get_or_insert_by(plan, () => score_of(objective, plan, goals))
+  Member { sketches: sketches.sorted_by(sketch => sketch.threshold), plan, score }
+}
+
+fn score_of(objective: Objective, plan: Plan, goals: [Goal]) -> Score {
+  proved require are_in(goals, objective)
+
   teams = objective.forecasts(plan)
-  candidate = objective.weigh(teams, plan)
   misses = goals.count(goal => not goal.is_met(teams))
-  Member {
-    sketches: sketches.sorted_by(sketch => sketch.threshold),
-    score: if misses > 0 { (F64.min_value(), -F64(misses)) } else { candidate.rank() },
-    candidate,
-  }
+  if misses > 0 { (F64.min_value(), -F64(misses)) } else { objective.weigh(teams, plan).rank() }
 }
 
 // Whether the better half of a sorted population is within 0.001% of the best.
