@@ -27,5 +27,5 @@ None.
 - If every plan that keeps someone loses money, the best plan may be one that everyone quits, with a profit of 0.
 - Tables round money to whole amounts, and "Over offer" rounds down, so it's negative only for a type that leaves. JSON has means in cents, and percentiles of pay to four places.
 - A what-if's name and its types' names are matched exactly, so "as described" is allowed. None of its fields may be `null`.
-- The expected and worst profits are worked out from each case's profit in cents, and plans are compared on them to the cent.
+- The expected and worst profits are worked out from each case's profit rounded to cents, and plans are compared on them to the cent. But if no what-if has a chance, plain `search` compares plans just as it does without them.
 - With what-ifs, a search that finds a better plan ends with "Worst profit rises by N." if `--worst-case` raised that by a cent or more, and otherwise with "Expected profit rises by N."

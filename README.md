@@ -31,7 +31,7 @@ Tests a commission plan before you announce it. You describe made-up types of sa
     Would coast: Veteran
     Would quit: nobody
 
-A row's sales and pay are the means for one person, and p10 and p90 are percentiles of pay. "Over offer" is how much better the job is than the type's outside offer. The most profitable plan often leaves a type almost nothing there, so raise its offer if you want a safety margin. The plan may also only just repay a type's effort, which the report doesn't show, so try it with slightly higher costs too.
+A row's sales and pay are the means for one person, and p10 and p90 are percentiles of pay. "Over offer" is how much better the job is than the type's outside offer. The most profitable plan often leaves a type almost nothing there, and may only just repay its effort, which the report doesn't show. For a safety margin, add [what-ifs](#what-ifs).
 
 `-` in place of a file reads standard input. The exit code is 1 for a mistake in the scenario, 2 for a wrong option or an unreadable file, and 3 if output was lost, as to a full disk or a closed pipe.
 
@@ -49,6 +49,7 @@ A row's sales and pay are the means for one person, and p10 and p90 are percenti
 | `rules.threshold_step` | Thresholds are multiples of this | 1 |
 | `rules.rate_step_percent` | Rates are multiples of this | 0.01 |
 | `types` | One or more types, with the fields below | |
+| `what_ifs` | Other ways that the team may turn out. See [What-ifs](#what-ifs) | none |
 
 | A type's field | Meaning | Default |
 |-|-|-|
@@ -61,21 +62,66 @@ A row's sales and pay are the means for one person, and p10 and p90 are percenti
 | `risk_tolerance` | Roughly the largest X for which they'd take a coin flip to win X or lose half of X. The smaller it is, the more they dislike risk | doesn't mind risk |
 | `outside_offer` | What leaving is worth, as sure money after the cost of effort there | |
 
+## What-ifs
+The plan above sits on a cliff: if sales are 5% lower, the Rookies quit and it earns 1,951,520. [examples/what_ifs.json](examples/what_ifs.json) gives the same team three what-ifs:
+
+    "what_ifs": [
+      {"name": "Slow year", "chance_percent": 25, "change_percent": {"sales": -5}},
+      {"name": "Harder work", "chance_percent": 15, "change_percent": {"cost": 10}},
+      {"name": "Poaching", "chance_percent": 10, "types": ["Star"], "change_percent": {"offer": 30}}
+    ]
+
+Each plan's report then ends with its cases, and `out/commission search examples/what_ifs.json` looks for the one plan with the highest expected profit:
+
+    Sales above    Rate
+        215,000  16.70%
+        300,000   5.00%
+        595,000  13.80%
+
+    ...
+
+    What if       Chance     Profit  Would coast  Would quit
+    As described  50.00%  3,235,432  Veteran      nobody
+    Slow year     25.00%  3,046,935  Veteran      nobody
+    Harder work   15.00%  3,157,298  Veteran      nobody
+    Poaching      10.00%  3,235,432  Veteran      nobody
+
+    Expected profit: 3,176,588
+    Worst profit: 3,046,935 (Slow year)
+
+    Expected profit rises by 1,763,427.
+
+The expected profit is weighted by chance. The worst counts every case, even at chance 0, and names the first of any that tie to the cent. In JSON each plan's report gains `what_ifs`, `expected_profit` and `worst_profit`.
+
+`search --worst-case` looks for the highest worst profit, and among plans that tie on that to the cent, the highest expected profit. Here it finds a worst profit of 3,048,779, with 3,174,331 expected. Either search may give you a plan that earns less as described than your own.
+
+| A what-if's field | Meaning | Default |
+|-|-|-|
+| `name` | Different for each what-if, and not "As described" | |
+| `chance_percent` | The chances total 100 at most, and the team as described has the rest | 0 |
+| `types` | The names of one or more types that it changes | all |
+| `change_percent` | Any of `sales` (at no effort and at full effort), `uncertainty`, `cost`, `risk_tolerance` and `offer`, each from -100 to 1,000 | no change |
+
+Changes are relative, so +50 takes an uncertainty of 10% to 15%. Results round to whole amounts, or for uncertainty to a hundredth of a percent, halves up, and have to stay in their fields' ranges. A type that doesn't mind risk still doesn't. Each what-if starts from the team as described, and people know which case they're in when they choose effort or leave.
+
 ## How it works
 An effort's worth is the sure pay that the person would like as much as their uncertain pay, `-T ln E[exp(-pay / T)]` for a risk tolerance T, less the effort's cost. Each type picks the effort that's worth most, and leaves if even that is worth less than its offer. Profit is the margin on the mean sales of those who stay, less their mean pay.
 
-The search adds one tier at a time, using differential evolution and then small moves. If its best plan so far loses a type that could be profitable, or gets little effort from it, it makes half as many tries again among just the plans that keep that type working.
+The search adds one tier at a time, using differential evolution and then small moves. If its best plan so far loses a type that could be profitable, or gets little effort from it, it makes half as many tries again among just the plans that keep that type working. With what-ifs it makes at least one such try for each case in which that happens, and also tries keeping the type, and then the whole team, working in every case where that could pay.
 
-**It can miss the best plan.** Of 48 runs on 16 random teams, all but one came within 0.1% of the best profit that any run found, and that one fell 5.9% short. It's less reliable when a type is only just worth its pay, or the steps are coarse. Of 618 runs on such teams, 14 fell more than 1% short, 7 of those more than 10%, and one found no profit at all. Try other seeds, or more tries, before you settle.
+**It can miss the best plan.** Of 48 runs on 16 random teams, all but one came within 0.1% of the best profit that any run found, and that one fell 5.9% short. It's less reliable when a type is only just worth its pay, or the steps are coarse. Of 618 runs on such teams, 14 fell more than 1% short, 7 of those more than 10%, and one found no profit at all. Of 600 runs on teams with a type that's only just worth its pay in a what-if, all found some of the gain, but 36 fell more than 3% short of it, and 17 of those more than 10%. Try other seeds, or more tries, before you settle.
 
-On four cores the example takes about 5 seconds, or 30 with six tiers allowed, or two or three minutes with no practical limit on tiers.
+On four cores the example takes about 5 seconds, or 30 with six tiers allowed, or two or three minutes with no practical limit on tiers. Each what-if that counts adds as much again, or a little more: the second example takes about 20 seconds by either measure, and ten what-ifs take 75.
 
 ## What's proved, and what's only tested
 Proved:
 - **Selling more never lowers pay.** Pay is exactly the base plus each tier's rate on the sales inside it, and commission is never negative or more than the sales.
 - **Effort and profit are worked out from the same plan.** Its floating-point form has the plan's thresholds, rates and pay at each threshold. When sales are certain, that form never pays less for more, and at any whole amount up to 10¹² it's within half a cent of the exact pay. For uncertain sales, both are only tested.
 - **Every plan that's reported follows the scenario's rules.** Its thresholds are strictly increasing whole amounts, and it has no more tiers than allowed. The search keeps the base pay. That a valid scenario is accepted, and read as it was written, is only tested.
-- **The search returns your own plan unless it has one whose forecast profit is higher.** It makes that comparison at the end of every search.
+- **The search returns your own plan unless it has one that's better by the measure you chose.** That's the reported expected profit, or with `--worst-case` the reported worst and then the expected. If no what-if counts, it's the forecast profit. It makes that comparison at the end of every search.
+- **A what-if's figures are exactly those of the same plan with its changed types written in,** so all that's said here of types that leave holds in every case. What-ifs change nothing that's reported as described.
+- **Applying a what-if to a team changes just the types that it names, once each, by its percentages, rounded halves up.** That each is applied to the team as described, and which ones are refused, is only tested.
+- **The worst profit is the least of any case's, and the expected profit is never below it, or above the best case's.** The expected profit is held between those two on every call, against rounding errors. That it's the mean weighted by chance, and the name beside the worst profit, are only tested.
 - **The search always ends with a plan.** No check on a threshold, an index or a sum can stop it, or stop its tables from being made. The proof doesn't cover running out of memory or stack, or say how long a search takes.
 - **A type leaves exactly when the effort that was found for it is worth less than its offer,** to the cent. Otherwise it coasts exactly when that effort, to a hundredth of a percent, is below the line. That effort is between none and full, but that it's the best one is only tested.
 - **A type that leaves brings in nothing.** Its row has no sales, pay or spread. The team's sales and pay are the sums over those who stay, profit is the margin on those sales less that pay, and the spread of pay is taken over just those people.
@@ -89,4 +135,5 @@ Only tested:
 - The integrals and the percentiles, against sums over thin slices, a simulation and a separate model in Python. The proofs above take their answers as given.
 - That the effort that's found is the best one. With certain sales, its worth is within a fifth of a cent of what calculus gives, even at caps and narrow bonuses. With uncertain sales, it's set against 513 even levels, and against random ones near each threshold. Offers and coasting lines are tried where the best effort only just meets them.
 - The tables, by reading them back, and the options and the other exit codes.
-- How good the search is. It's set against every plan on small grids, against best profits that are known by reasoning, even where hardly any plan beats paying no commission, and against the best plans known for mixed teams on fine grids. On the example it has to come within 0.5% of the best known.
+- How good the search is. It's set against every plan on small grids, against best profits that are known by reasoning, even where hardly any plan beats paying no commission, and against the best plans known for mixed teams on fine grids. On both examples it has to come within 0.5% of the best known, by each measure.
+- That what-ifs with no chance don't change the plan that plain `search` finds, and which tiers are worth keeping.

@@ -1,7 +1,7 @@
 // What a plan can be expected to earn over several cases, and the least that it may.
 import ./plan { Percent }
 
-// One case's profit, in cents.
+// One case's profit, rounded to cents.
 pub data Prospect { chance: Percent, profit: F64 }
 
 pub data Outlook { expected: F64, worst: F64, worst_index: Size }
