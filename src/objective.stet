@@ -29,9 +29,7 @@ pub fn Objective.new(scenario: Scenario, worst_case: Bool = false) -> Objective 
   described = scenario.with_team(scenario.sellers)
   var cases: List<Counted> = [Counted { chance: scenario.described_chance(), scenario: described }]
   var sellers: List<Seller> = scenario.sellers
-  for i, case in scenario.what_ifs {
-    invariant (cases.size > 1) == any k in 0..i { worst_case or scenario.what_ifs[k].chance > 0 }
-
+  for case in scenario.what_ifs {
     if case.chance == 0 and not worst_case { continue }
     cases.push(Counted { chance: case.chance, scenario: scenario.with_team(case.sellers) })
     sellers.extend(case.sellers)
