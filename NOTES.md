@@ -1,17 +1,19 @@
 # Notes
 
 ## Open questions about the spec
-None.
+1. What should be announced when relief rounds two thresholds to the same amount, as 100% always does? Both can't be listed, since thresholds are strictly increasing and `evaluate` would refuse them. For now just the highest of those tiers is kept. No sales fall in the others, so leaving them out changes nobody's pay.
+2. Should relief lower a cap, or a threshold where the rate falls? For now it does, since it lowers each threshold. So relief can pay less for the same sales, and 100% relief on a plan with a cap pays no commission at all.
 
 ## Rules that must always hold
 1. Selling more never lowers anyone's pay.
-2. A plan's thresholds are strictly increasing whole amounts.
+2. A plan's thresholds are strictly increasing whole amounts, after relief too.
 3. No plan that's reported has more tiers than I allowed.
 4. A type leaves exactly when its best outcome is worse than its outside offer, and then it brings in no sales.
 5. The effort that's reported for a type is the one that it would prefer, even when the plan tempts it to two very different efforts.
 6. The search returns my own plan unless it has one that's better by the measure I chose.
-7. A what-if's figures are exactly what `evaluate` gives for the same plan with the changed numbers written in. So in every case, a type that leaves brings in nothing.
+7. A what-if's figures are exactly what `evaluate` gives with its changed types and its lowered thresholds written in. So in every case, a type that leaves brings in nothing.
 8. The expected profit is never below the worst profit, nor above the best case's.
+9. Relief never raises a threshold, and changes nothing that's reported for the same plan in another case.
 
 ## Other rules that a user would notice
 - The best plan may drive a type away, if that raises profit. Leaving costs the company only that type's sales.
@@ -27,5 +29,7 @@ None.
 - If every plan that keeps someone loses money, the best plan may be one that everyone quits, with a profit of 0.
 - Tables round money to whole amounts, and "Over offer" rounds down, so it's negative only for a type that leaves. JSON has means in cents, and percentiles of pay to four places.
 - A what-if's name and its types' names are matched exactly, so "as described" is allowed. None of its fields may be `null`.
+- A what-if with relief above 0 has its "Tiers in" line, and its `plan` in JSON, even if every threshold rounds back to where it was. Tiers that relief leaves side by side at the same rate are still listed apart.
+- A percentage may be written in quotes or with extra zeros, so `"15"` and `15.000` are both read as 15.
 - The expected and worst profits are worked out from each case's profit rounded to cents, and plans are compared on them to the cent. But if no what-if has a chance, plain `search` compares plans just as it does without them.
 - With what-ifs, a search that finds a better plan ends with "Worst profit rises by N." if `--worst-case` raised that by a cent or more, and otherwise with "Expected profit rises by N."
