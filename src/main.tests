@@ -287,6 +287,10 @@ test "both commands refuse a bad what-if with 1" with scenarios {
       `{"name": "Chaos", "change_percent": {"uncertainty": 70}}`,
       `the what-if "Chaos" gives the type "Rep" an uncertainty_percent above 100`,
     ),
+    (
+      `{"name": "Bad year", "quota_relief_percent": -5}`,
+      `"what_ifs[2].quota_relief_percent": must be 0 to 100`,
+    ),
   )
   unsure = reps.replace(`"uncertainty_percent": 0`, `"uncertainty_percent": 60`)
   with_tool(() => {
@@ -355,5 +359,77 @@ test "--worst-case and an empty list change nothing without what-ifs" with scena
   with_tool(() => {
     expect run_command("{command} --worst-case", input: with_what_ifs(textbook, ""))
       == run_command(command, input: textbook)
+  })
+}
+
+const two_tier_reps = `
+  {
+    "margin_percent": 30,
+    "rules": {"max_tiers": 2, "threshold_step": 10000},
+    "plan": {"base_pay": 40000, "tiers": [
+      {"threshold": 250000, "rate_percent": 10}, {"threshold": 380000, "rate_percent": 20}
+    ]},
+    "types": [{
+      "name": "Rep", "headcount": 10, "sales_at_no_effort": 100000, "sales_at_full_effort": 500000,
+      "uncertainty_percent": 0, "full_effort_cost": 20000, "cost_steepness": 1,
+      "outside_offer": 45000
+    }]
+  }
+  `
+
+test "in JSON a what-if with relief gains its plan, and one without doesn't" with scenarios {
+  what_ifs = `
+    {"name": "Bad year", "chance_percent": 25, "change_percent": {"sales": -10},
+      "quota_relief_percent": 10},
+    {"name": "No relief", "chance_percent": 10, "change_percent": {"sales": -20}}
+    `
+  gained = `
+    ,"what_ifs":[{"name":"Bad year","chance_percent":25.00,"plan":{"base_pay":40000,
+    "tiers":[{"threshold":230000,"rate_percent":10.00},{"threshold":340000,"rate_percent":20.00}]},
+    "profit":620000,"sales":4500000,"pay":730000,
+    "pay_spread":{"p10":73000.0000,"median":73000.0000,"p90":73000.0000},
+    "types":[{"name":"Rep","headcount":10,"verdict":"works","effort_percent":100,
+    "mean_sales":450000,"mean_pay":73000,
+    "pay_spread":{"p10":73000.0000,"median":73000.0000,"p90":73000.0000},
+    "best_worth":53000,"outside_offer":45000}]},
+    {"name":"No relief","chance_percent":10.00,"profit":0,"sales":0,"pay":0,
+    "types":[{"name":"Rep","headcount":10,"verdict":"leaves","effort_percent":0,"mean_sales":0,
+    "mean_pay":0,"best_worth":40000,"outside_offer":45000}]}],
+    "expected_profit":629500,"worst_profit":0}
+    `
+  with_tool(() => {
+    without = run_command("evaluate - --json", input: two_tier_reps).stdout
+    expect run_command("evaluate - --json", input: with_what_ifs(two_tier_reps, what_ifs))
+      == CommandResult { stdout: json.pretty(without.trim_suffix("}\n") + gained) + "\n" }
+  })
+}
+
+test "a what-if's plan and figures are those of its lowered tiers, written in" with scenarios {
+  own_tier = `{"threshold": 0, "rate_percent": 5}`
+  close = `{"threshold": 240000, "rate_percent": 4}, {"threshold": 245000, "rate_percent": 15}`
+  (tiers, relief, lowered) = each(
+    (close, "0.01", close),
+    (
+      close,
+      "10",
+      `{"threshold": 215000, "rate_percent": 4}, {"threshold": 220000, "rate_percent": 15}`,
+    ),
+    (close, "40", `{"threshold": 145000, "rate_percent": 15}`),
+    (close, "100", `{"threshold": 0, "rate_percent": 15}`),
+    ("", "100", ""),
+  )
+
+  // Relief is for the whole team, though just one type changes.
+  what_if = `{"name": "Raid", "types": ["Star"], "change_percent": {"offer": 50}, `
+    + `"quota_relief_percent": `
+    + "{relief}}"
+  scenario = with_what_ifs(team.replace(own_tier, tiers), what_if)
+  written_in = team.replace(own_tier, lowered).replace("110000", "165000")
+  with_tool(() => {
+    both = json.parse(run_command("evaluate - --json", input: scenario).stdout)
+    alone = json.parse(run_command("evaluate - --json", input: written_in).stdout)
+    for field in ["plan", "profit", "sales", "pay", "pay_spread", "types"] {
+      expect both.at("what_ifs").item(0).at(field).tree() == alone.at(field).tree()
+    }
   })
 }

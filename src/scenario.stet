@@ -7,8 +7,8 @@ import ./what_if { WhatIf }
 
 pub type Sellers = List<Seller> where not it.is_empty(), "needs at least one type"
 
-// One way that the team may turn out.
-pub data Case { name: Text, chance: Percent, sellers: Sellers }
+// One way that the team may turn out, and the quota relief that it would then get.
+pub data Case { name: Text, chance: Percent, sellers: Sellers, relief: Percent = 0 }
 
 pub type WhatIfCases = List<Case> where total_chance(it) <= 100
 
@@ -81,7 +81,7 @@ fn refuse_repeats(kind: Str, names: [Text]) {
 
 fn case_of(what_if: WhatIf, described: Sellers) -> Case {
   claim if succeeds {
-    (result.name, result.chance) == (what_if.name, what_if.chance)
+    (result.name, result.chance, result.relief) == (what_if.name, what_if.chance, what_if.relief)
       and result.sellers.size == described.size
       and every i, seller in result.sellers { what_if.turns(described[i], seller) }
   }
@@ -103,5 +103,5 @@ fn case_of(what_if: WhatIf, described: Sellers) -> Case {
     }
   }
 
-  Case { name: what_if.name, chance: what_if.chance, sellers }
+  Case { name: what_if.name, chance: what_if.chance, sellers, relief: what_if.relief }
 }

@@ -118,3 +118,15 @@ test "any other mistake in a what-if is refused with its place" {
   )
   expect what_ifs_refusal(`{"name": "A", ` + field + "}").starts_with(`"what_ifs[0]`)
 }
+
+test "relief is from 0 to 100 with up to two decimals, and 0 by default" {
+  what_ifs = `
+    {"name": "A"}, {"name": "B", "quota_relief_percent": 0},
+    {"name": "C", "quota_relief_percent": 0.01}, {"name": "D", "quota_relief_percent": 100}
+    `
+  expect parse(with_what_ifs(what_ifs)).what_ifs.map(case => case.relief) == [0, 0, 0.01, 100]
+
+  relief = each("-5", "-0.01", "100.01", "12.345", "null", "true", `"some"`, "[5]")
+  expect what_ifs_refusal(`{"name": "A", "quota_relief_percent": ` + relief + "}")
+    .starts_with(`"what_ifs[0].quota_relief_percent": `)
+}

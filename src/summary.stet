@@ -6,6 +6,7 @@ import ./forecast {
 import ./outcomes { Curve }
 import ./outlook { Outlook, Prospect, outlook }
 import ./plan { Percent, Plan }
+import ./relief { relieved }
 import ./scenario { Case, Scenario }
 import ./seller { Seller }
 import ./spread { Group, Spread, pay_spread }
@@ -43,6 +44,7 @@ pub data Summary {
 pub data CaseSummary {
   name: Text,
   chance: Percent,
+  plan: Plan?,  // The plan with its thresholds lowered, if the case has relief.
   profit: F64,
   sales: F64,
   pay: F64,
@@ -99,11 +101,13 @@ spec fn Summary.has_figures(
     and identical(@types[..], types)
 }
 
-// Whether these are the figures of a scenario that has the case's types written in.
+// Whether these are the figures of a scenario that has the case's types and thresholds written in.
 spec fn CaseSummary.shows(self, scenario: Scenario, plan: Plan, case: Case) -> Bool {
+  lowered = relieved(plan, case.relief, scenario.rules)
   (@name, @chance) == (case.name, case.chance)
-    and scenario.rules.allows(plan)
-    and summarize_team(scenario.with_team(case.sellers), plan)
+    and (if case.relief > 0 { @plan == lowered } else { @plan is none })
+    and scenario.rules.allows(lowered)
+    and summarize_team(scenario.with_team(case.sellers), lowered)
       .has_figures(@profit, @sales, @pay, @pay_spread, @types)
 }
 
@@ -160,10 +164,12 @@ fn summarize_case(scenario: Scenario, plan: Plan, case: Case) -> CaseSummary {
 
   claim result.shows(scenario, plan, case)
 
-  team = summarize_team(scenario.with_team(case.sellers), plan)
+  lowered = relieved(plan, case.relief, scenario.rules)
+  team = summarize_team(scenario.with_team(case.sellers), lowered)
   CaseSummary {
     name: case.name,
     chance: case.chance,
+    plan: if case.relief > 0 { lowered } else { none },
     profit: team.profit,
     sales: team.sales,
     pay: team.pay,

@@ -24,11 +24,13 @@ pub data WhatIf {
   chance: Percent = 0,
   types: TypeNames? = none,  // With none, it changes every type.
   changes: Changes = Changes {},
+  relief: Percent = 0,  // How far the plan's thresholds are lowered, for every type.
 }
 
 pub WhatIf is Json {
   chance as "chance_percent"
   changes as "change_percent"
+  relief as "quota_relief_percent"
   null_is_none = false
 }
 
