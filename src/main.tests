@@ -5,6 +5,7 @@ import ./plan { Plan }
 
 const team: Str = embed "../examples/team.json"
 const team_evaluated: Str = embed "../examples/team.evaluate.txt"
+const quota_relief: Str = embed "../examples/quota_relief.json"
 
 fn with_tool(scene: fn()) {
   scenarios.run(main, autostart: false, files: [("team.json", team)], scene)
@@ -431,5 +432,105 @@ test "a what-if's plan and figures are those of its lowered tiers, written in" w
     for field in ["plan", "profit", "sales", "pay", "pay_spread", "types"] {
       expect both.at("what_ifs").item(0).at(field).tree() == alone.at(field).tree()
     }
+  })
+}
+
+// Checks that `evaluate` prints its usual report on the scenario, and then this on the what-ifs.
+fn expect_cases(scenario: Str, what_ifs: Str, ending: Str) {
+  expect run_command("evaluate -", input: with_what_ifs(scenario, what_ifs))
+    == CommandResult { stdout: run_command("evaluate -", input: scenario).stdout + ending }
+}
+
+test "relief keeps the Rookies in a bad year, and its tiers end the report" with scenarios {
+  ending = """
+
+    What if       Chance     Profit  Would coast  Would quit
+    As described  75.00%  3,235,432  Veteran      nobody
+    No relief      5.00%  1,723,823  Veteran      Rookie
+    Bad year      20.00%  2,715,205  Veteran      nobody
+
+    Expected profit: 3,055,806
+    Worst profit: 1,723,823 (No relief)
+    Tiers in Bad year: 16.70% above 185,000; 5.00% above 255,000; 13.80% above 505,000
+
+    """
+  with_zero = quota_relief.replace(`"No relief",`, `"No relief", "quota_relief_percent": 0,`)
+  with_tool(() => {
+    result = run_command("evaluate -", input: quota_relief)
+    expect result.exit_code == 0 and result.stdout.ends_with(ending)
+    expect run_command("evaluate -", input: with_zero) == result
+  })
+}
+
+test "each what-if with relief has a line of tiers, in order, whatever its chance" with scenarios {
+  regions = `
+    {
+      "margin_percent": 30,
+      "rules": {"max_tiers": 3},
+      "plan": {"base_pay": 40000, "tiers": [
+        {"threshold": 0, "rate_percent": 2}, {"threshold": 200004, "rate_percent": 10},
+        {"threshold": 480000, "rate_percent": 0}
+      ]},
+      "types": [{
+        "name": "North", "headcount": 10, "sales_at_no_effort": 100000,
+        "sales_at_full_effort": 500000, "uncertainty_percent": 0, "full_effort_cost": 20000,
+        "cost_steepness": 1, "outside_offer": 45000
+      }, {
+        "name": "South", "headcount": 5, "sales_at_no_effort": 100000,
+        "sales_at_full_effort": 500000, "uncertainty_percent": 0, "full_effort_cost": 20000,
+        "cost_steepness": 1, "outside_offer": 45000
+      }]
+    }
+    `
+  what_ifs = `
+    {"name": "Flood", "chance_percent": 10, "types": ["South"], "change_percent": {"sales": -10},
+      "quota_relief_percent": 12.5},
+    {"name": "Goodwill", "quota_relief_percent": 0.25}
+    `
+  ending = """
+
+    What if       Chance     Profit  Would coast  Would quit
+    As described  90.00%  1,080,005  nobody       nobody
+    Flood         10.00%    870,005  nobody       nobody
+    Goodwill       0.00%  1,075,805  nobody       nobody
+
+    Expected profit: 1,059,005
+    Worst profit: 870,005 (Flood)
+    Tiers in Flood: 2.00% above 0; 10.00% above 175,004; 0.00% above 420,000
+    Tiers in Goodwill: 2.00% above 0; 10.00% above 199,504; 0.00% above 478,800
+
+    """
+  with_tool(() => expect_cases(regions, what_ifs, ending))
+}
+
+test "a plan with no tiers has none after relief" with scenarios {
+  salaried = reps
+    .replace(reps_tier, "")
+    .replace("30000", "45000")
+    .replace(`"margin_percent": 30`, `"margin_percent": 60`)
+  what_if = `
+    {"name": "Bad year", "chance_percent": 50, "change_percent": {"sales": -10},
+      "quota_relief_percent": 100}
+    `
+  ending = """
+
+    What if       Chance   Profit  Would coast  Would quit
+    As described  50.00%  150,000  Rep          nobody
+    Bad year      50.00%   90,000  Rep          nobody
+
+    Expected profit: 120,000
+    Worst profit: 90,000 (Bad year)
+    Tiers in Bad year: none
+
+    """
+  with_tool(() => expect_cases(salaried, what_if, ending))
+}
+
+test "a name in a line of tiers can't send codes to the terminal, or start a line" with scenarios {
+  what_if = `{"name": "Bust\u001b[2J\nProfit", "quota_relief_percent": 0.01}`
+  with_tool(() => {
+    output = run_command("evaluate -", input: with_what_ifs(reps, what_if)).stdout
+    expect output.ends_with("Profit: 7.00% above 200,000\n")
+    expect not output.has(27) and output.count("\nProfit") == 1
   })
 }

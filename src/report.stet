@@ -4,7 +4,7 @@ import unicode
 import ./forecast { Verdict }
 import ./plan { Percent, Plan }
 import ./spread { Spread }
-import ./summary { Comparison, Summary, TypeSummary }
+import ./summary { CaseSummary, Comparison, Summary, TypeSummary }
 import ./what_if { as_described }
 
 pub fn compare(plans: Comparison, worst_case: Bool = false) -> Text {
@@ -102,6 +102,14 @@ fn cases_table(summary: Summary) -> Text? {
   unicode.format_table(rows, [:left, :right, :right, :left, :left])
     + "\nExpected profit: {money(expected)}\n"
     + "Worst profit: {money(worst)} ({printf.replace_control_chars(summary.worst_name)})\n"
+    + summary.what_ifs.filter_map(relief_line).join("")
+}
+
+fn relief_line(case: CaseSummary) -> Text? {
+  plan = try case.plan
+  tiers = plan.tiers.map(tier => "{tier.rate}% above {tier.threshold.with_commas()}")
+  listed: Text = if tiers.is_empty() { "none" } else { tiers.join("; ") }
+  "Tiers in {printf.replace_control_chars(case.name)}: {listed}\n"
 }
 
 fn case_row(name: Str, chance: Percent, profit: F64, types: [TypeSummary]) -> List<Text> {
