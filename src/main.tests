@@ -534,3 +534,49 @@ test "a name in a line of tiers can't send codes to the terminal, or start a lin
     expect not output.has(27) and output.count("\nProfit") == 1
   })
 }
+
+const unsure_reps = `
+  {
+    "margin_percent": 30,
+    "rules": {
+      "max_tiers": 1, "max_rate_percent": 20, "threshold_step": 50000, "rate_step_percent": 5
+    },
+    "plan": {"base_pay": 40000, "tiers": [{"threshold": 0, "rate_percent": 5}]},
+    "types": [{
+      "name": "Rep", "headcount": 10, "sales_at_no_effort": 100000, "sales_at_full_effort": 600000,
+      "uncertainty_percent": 10, "full_effort_cost": 30000, "risk_tolerance": 40000,
+      "outside_offer": 45000
+    }]
+  }
+  `
+
+test "both searches judge a plan with its relief, and list both plans' tiers" with scenarios {
+  (option, fields, best_tier, starting_end, best_end, rise) = each(
+    (
+      "",
+      `"chance_percent": 30, "quota_relief_percent": 25`,
+      `"threshold": 350000, "rate_percent": 20`,
+      "297,916\nWorst profit: 132,445 (Bad year)\nTiers in Bad year: 5.00% above 0\n",
+      "804,000\nWorst profit: 580,000 (Bad year)\nTiers in Bad year: 20.00% above 250,000\n",
+      "Expected profit rises by 506,084.",
+    ),
+    (
+      "--worst-case",
+      `"quota_relief_percent": 40`,
+      `"threshold": 350000, "rate_percent": 15`,
+      "368,832\nWorst profit: 132,445 (Bad year)\nTiers in Bad year: 5.00% above 0\n",
+      "1,025,000\nWorst profit: 609,359 (Bad year)\nTiers in Bad year: 15.00% above 200,000\n",
+      "Worst profit rises by 476,914.",
+    ),
+  )
+  what_if = `{"name": "Bad year", "change_percent": {"sales": -20}, ` + fields + "}"
+  scenario = with_what_ifs(unsure_reps, what_if)
+  adopted = scenario.replace(`"threshold": 0, "rate_percent": 5`, best_tier)
+  with_tool(() => {
+    starting = run_command("evaluate -", input: scenario).stdout.replace("Plan,", "Starting plan,")
+    best = run_command("evaluate -", input: adopted).stdout.replace("Plan,", "Best plan found,")
+    expect starting.ends_with(starting_end) and best.ends_with(best_end)
+    expect run_command("search - {option}", input: scenario)
+      == CommandResult { stdout: "{starting}\n\n{best}\n{rise}\n" }
+  })
+}

@@ -2,6 +2,7 @@
 import ./forecast { Forecast, forecast }
 import ./outlook { Prospect, outlook }
 import ./plan { Amount, Percent, Plan }
+import ./relief { relieved }
 import ./rules { Rules, Sketch }
 import ./scenario { Scenario }
 import ./seller { Seller }
@@ -9,7 +10,7 @@ import ./seller { Seller }
 pub type Measure = profit | expected_profit | worst_profit
 
 // A case that counts toward the measure, as a scenario of its own.
-pub data Counted { chance: Percent, scenario: Scenario }
+pub data Counted { chance: Percent, scenario: Scenario, relief: Percent = 0 }
 
 pub data Objective {
   measure: Measure,
@@ -31,7 +32,8 @@ pub fn Objective.new(scenario: Scenario, worst_case: Bool = false) -> Objective 
   var sellers: List<Seller> = scenario.sellers
   for case in scenario.what_ifs {
     if case.chance == 0 and not worst_case { continue }
-    cases.push(Counted { chance: case.chance, scenario: scenario.with_team(case.sellers) })
+    changed = scenario.with_team(case.sellers)
+    cases.push(Counted { chance: case.chance, scenario: changed, relief: case.relief })
     sellers.extend(case.sellers)
   }
 
@@ -83,7 +85,7 @@ pub fn Objective.judge(self, take plan: Plan) -> Candidate { @weigh(@forecasts(p
 pub fn Objective.forecasts(self, plan: Plan) -> List<Forecast> {
   claim @is_forecast_by(result)
 
-  @cases.map(case => forecast(case.scenario, plan))
+  @cases.map(case => forecast(case.scenario, relieved(plan, case.relief, @rules)))
 }
 
 // Whether there's a response for each type of each case.

@@ -11,12 +11,19 @@ test "a plan is judged by the figures that its report shows" (
   likely: SellerSample,
   unlikely: SellerSample,
   chance: Chance,
+  reliefs: (Percent, Percent),
 ) {
+  (first, second): (Percent, Percent) = each((0, 0), reliefs)
   scenario = Scenario {
     ..scenario_with([seller_from(described)]),
     what_ifs: [
-      Case { name: "Unlikely", chance: 0, sellers: [seller_from(unlikely)] },
-      Case { name: "Likely", chance: Hundredths.units(chance), sellers: [seller_from(likely)] },
+      Case { name: "Unlikely", chance: 0, sellers: [seller_from(unlikely)], relief: first },
+      Case {
+        name: "Likely",
+        chance: Hundredths.units(chance),
+        sellers: [seller_from(likely)],
+        relief: second,
+      },
     ],
   }
 
