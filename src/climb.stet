@@ -9,13 +9,10 @@ pub fn assess(objective: Objective, sketches: [Sketch]) -> Candidate {
   objective.judge(objective.fit(sketches))
 }
 
-// Sales that nobody is likely to pass: four deviations of luck above full effort.
+// A threshold that nobody is likely to pass: four deviations of luck above full effort.
 fn sales_ceiling(objective: Objective) -> F64 {
   var ceiling = 0.0
-  for seller in objective.sellers {
-    sales = seller.sales(1.0)
-    ceiling = max(ceiling, sales.median + 4.0 * sales.deviation)
-  }
+  for sales in objective.reaches { ceiling = max(ceiling, sales.median + 4.0 * sales.deviation) }
 
   ceiling
 }

@@ -101,7 +101,7 @@ fn is_close(best: F64, other: F64) -> Bool { (best - other).abs() <= 1e-5 * best
 // Low rates are likelier, since most good ones are below the margin. Offspring can go higher.
 // Meeting a goal may take any rate, as when the lowest one that's allowed is far above the margin.
 fn random_sketch(objective: Objective, goals: [Goal], edit rng: Rng) -> Sketch {
-  sales = objective.sellers[rng.below(objective.sellers.size)].sales(1.0)
+  sales = objective.reaches[rng.below(objective.reaches.size)]
   max_rate = F64(objective.rules.max_rate)
   top_rate = if goals.is_empty() { min(max_rate, 2.0 * F64(objective.margin)) } else { max_rate }
   Sketch {

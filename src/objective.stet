@@ -1,11 +1,11 @@
 // What a search is looking for, and how well a plan does by that.
 import ./forecast { Forecast, forecast }
+import ./outcomes { Sales }
 import ./outlook { Prospect, outlook }
 import ./plan { Amount, Percent, Plan }
 import ./relief { relieved }
 import ./rules { Rules, Sketch }
 import ./scenario { Scenario }
-import ./seller { Seller }
 
 pub type Measure = profit | expected_profit | worst_profit
 
@@ -18,8 +18,18 @@ pub data Objective {
   rules: Rules,
   base_pay: Amount,
   cases: List<Counted>,
-  sellers: List<Seller>,  // The types of every case, whose sales say where thresholds can matter.
-} where not cases.is_empty() and not sellers.is_empty()
+  reaches: List<Sales>,  // Where thresholds can matter, for each type of every case.
+} where not cases.is_empty() and not reaches.is_empty()
+
+// Each type's sales at full effort, on the scale of the plan's own thresholds. With 50% relief a
+// type reaches thresholds of twice its sales. With 100% it reaches any, so they aren't scaled.
+fn Counted.reaches(self) -> List<Sales> {
+  share = if @relief == 100 { 1.0 } else { 1.0 - @relief.fraction() }
+  @scenario.sellers.map(seller => {
+    sales = seller.sales(1.0)
+    Sales { median: sales.median / share, deviation: sales.deviation / share }
+  })
+}
 
 pub fn Objective.new(scenario: Scenario, worst_case: Bool = false) -> Objective {
   claim result.rules == scenario.rules and result.base_pay == scenario.plan.base_pay
@@ -29,12 +39,10 @@ pub fn Objective.new(scenario: Scenario, worst_case: Bool = false) -> Objective 
 
   described = scenario.with_team(scenario.sellers)
   var cases: List<Counted> = [Counted { chance: scenario.described_chance(), scenario: described }]
-  var sellers: List<Seller> = scenario.sellers
   for case in scenario.what_ifs {
     if case.chance == 0 and not worst_case { continue }
     changed = scenario.with_team(case.sellers)
     cases.push(Counted { chance: case.chance, scenario: changed, relief: case.relief })
-    sellers.extend(case.sellers)
   }
 
   measure: Measure = if cases.size == 1 {
@@ -50,8 +58,8 @@ pub fn Objective.new(scenario: Scenario, worst_case: Bool = false) -> Objective 
     margin: scenario.margin,
     rules: scenario.rules,
     base_pay: scenario.plan.base_pay,
+    reaches: cases.flat_map(case => case.reaches()),
     cases,
-    sellers,
   }
 }
 

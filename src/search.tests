@@ -349,3 +349,58 @@ test "a plan that's only matched is kept as it was written, by either measure" {
   scenario = with_what_ifs(team, [(33.33, Changes {})])
   expect search(scenario, Tuning { ..quick, worst_case: each(false, true) }).plan == team.plan
 }
+
+fn with_relief(
+  take team: Scenario,
+  chance: Percent,
+  changes: Changes,
+  relief: Percent,
+) -> Scenario {
+  sellers = team.sellers.map(seller => changes.apply(seller))
+  team.what_ifs.push(Case { name: "Relieved", chance, sellers, relief })
+  team
+}
+
+test "relief in a what-if that has no chance doesn't change the plan that's found" {
+  var rng = random.new(each(0..3))
+  team = scenario_with([random_seller(edit rng), random_seller(edit rng)])
+  scenario = with_rules(team, Rules { max_tiers: 2 })
+  expect search(with_relief(scenario, 0, Changes {}, 60)) == search(scenario)
+}
+
+test "on a small grid with relief, the search finds the best plan of all by either measure" {
+  set_time_limit(120s)
+  worst_case = each(false, true)
+  (seed, relief): (Int, Percent) = each((0, 15), (1, 30), (2, 50), (3, 100))
+  var rng = random.new(seed)
+  team = with_rules(scenario_with([random_seller(edit rng), random_seller(edit rng)]), coarse)
+  scenario = with_relief(team, 40, Changes { sales: -30 }, relief)
+  best = highest_of_all(plan => measured(scenario, plan, worst_case))
+  found = search(scenario, Tuning { worst_case }).plan
+  expect measured(scenario, found, worst_case).is_near(best, 1e-4 * best.abs())
+}
+
+test "a threshold far above anyone's sales is found, if relief brings it within reach" {
+  team = with_rules(scenario_with([textbook_seller()]), Rules { max_tiers: 1, rate_step: 10 })
+  scenario = with_relief(team, 100, Changes {}, each(50, 90, 99.9, 99.99))
+
+  // The margin on 1,000,000, less the base pay and the cost of full effort.
+  expect 179_900.0 <= measured(scenario, search(scenario).plan, false) <= 180_000.0
+}
+
+test "a tier that only relief reaches is added above those for the team as described" {
+  team = with_rules(scenario_with([textbook_seller()]), Rules { max_tiers: 3 })
+  scenario = with_relief(team, 50, Changes { cost: -50 }, 90)
+
+  // 10% from 600,000 to 1,000,000 earns 180,000 as described. With 5% above 6,000,000 too, the
+  // what-if pays 4,000 for the first tier and 20,000 for full effort, and earns 196,000.
+  expect measured(scenario, search(scenario).plan, false) >= 187_900.0
+}
+
+test "with 100% relief, a top tier that nobody else reaches sets that case's flat rate" {
+  team = with_rules(scenario_with([textbook_seller()]), Rules { max_tiers: 2 })
+  scenario = with_relief(team, 50, Changes { cost: -50 }, 100)
+
+  // As described the most is 180,000. At half the cost a flat 5% is best, and earns 170,000.
+  expect 174_900.0 <= measured(scenario, search(scenario).plan, false) <= 175_000.01
+}
