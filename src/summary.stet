@@ -159,6 +159,22 @@ pub fn summarize(scenario: Scenario, plan: Plan) -> Summary {
   }
 }
 
+// Whatever is changed in the other what-ifs, such as their relief, a case's figures stay the same.
+pub proof fn cases_are_independent(scenario: Scenario, other: Scenario, plan: Plan) {
+  require scenario.rules.allows(plan)
+  require identical(other, Scenario { ..scenario, what_ifs: other.what_ifs })
+
+  spec before = summarize(scenario, plan)
+  spec after = summarize(other, plan)
+  claim after.plan == before.plan
+    and after.has_figures(before.profit, before.sales, before.pay, before.pay_spread, before.types)
+  claim every i, case in scenario.what_ifs {
+    if i < other.what_ifs.size and identical(case, other.what_ifs[i]) {
+      identical(after.what_ifs[i], before.what_ifs[i])
+    }
+  }
+}
+
 fn summarize_case(scenario: Scenario, plan: Plan, case: Case) -> CaseSummary {
   proved require scenario.rules.allows(plan)
 
