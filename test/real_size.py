@@ -53,3 +53,14 @@ what_ifs = [{"name": f"Offer {i}", "chance_percent": 0.01, "change_percent": {"o
 fixed = seller("Fixed", 20000, uncertainty_percent=0, outside_offer=40000)
 report = run("evaluate", {"max_tiers": 0}, {"base_pay": 60000}, [fixed], what_ifs=what_ifs)
 assert (report["profit"], report["expected_profit"], report["worst_profit"]) == (40000, 20000, 0)
+
+# Every relief that there is, on thresholds up to the largest. Deep ones merge the lowest tiers.
+what_ifs = [{"name": f"Relief {i}", "quota_relief_percent": i / 100} for i in range(1, 10001)]
+thresholds = [0, 1, 2, 1000, 5000, LARGEST - 1, LARGEST]
+tiers = [{"threshold": t, "rate_percent": rate} for rate, t in enumerate(thresholds)]
+report = run("evaluate", {"max_tiers": 7}, {"base_pay": 60000, "tiers": tiers}, [fixed],
+             what_ifs=what_ifs)
+for i, case in zip(range(1, 10001), report["what_ifs"], strict=True):
+    rates = {(t * (10000 - i) + 5000) // 10000: rate for rate, t in enumerate(thresholds)}
+    assert [(tier["threshold"], tier["rate_percent"]) for tier in case["plan"]["tiers"]] \
+        == list(rates.items()), case
