@@ -101,8 +101,32 @@ The expected profit is weighted by chance. The worst counts every case, even at 
 | `chance_percent` | The chances total 100 at most, and the team as described has the rest | 0 |
 | `types` | The names of one or more types that it changes | all |
 | `change_percent` | Any of `sales` (at no effort and at full effort), `uncertainty`, `cost`, `risk_tolerance` and `offer`, each from -100 to 1,000 | no change |
+| `quota_relief_percent` | How far the plan's thresholds are lowered in this case. See [Quota relief](#quota-relief) | 0 |
 
 Changes are relative, so +50 takes an uncertainty of 10% to 15%. Results round to whole amounts, or for uncertainty to a hundredth of a percent, halves up, and have to stay in their fields' ranges. A type that doesn't mind risk still doesn't. Each what-if starts from the team as described, and people know which case they're in when they choose effort or leave.
+
+## Quota relief
+Under the second example's best plan, sales 10% lower lose the Rookies. With thresholds 15% lower, they stay. [examples/quota_relief.json](examples/quota_relief.json) has that plan, and both cases:
+
+    "what_ifs": [
+      {"name": "No relief", "chance_percent": 5, "change_percent": {"sales": -10}},
+      {"name": "Bad year", "chance_percent": 20, "change_percent": {"sales": -10}, "quota_relief_percent": 15}
+    ]
+
+`out/commission evaluate examples/quota_relief.json` ends with the tiers to announce, for each what-if that has relief:
+
+    What if       Chance     Profit  Would coast  Would quit
+    As described  75.00%  3,235,432  Veteran      nobody
+    No relief      5.00%  1,723,823  Veteran      Rookie
+    Bad year      20.00%  2,715,205  Veteran      nobody
+
+    Expected profit: 3,055,806
+    Worst profit: 1,723,823 (No relief)
+    Tiers in Bad year: 16.70% above 185,000; 5.00% above 255,000; 13.80% above 505,000
+
+Each threshold is lowered by the percentage, and rounded to the nearest multiple of `threshold_step`, halves up. Rates and base pay stay. Relief is for the whole team, whatever `types` says, and people know of it when they choose effort or leave. In JSON such a what-if gains `plan`. Both searches still look for one plan, and judge it with each case's relief applied.
+
+If several thresholds land on the same amount, just the highest of those tiers is listed, since no sales fall in the others. So 100% relief leaves the top tier's rate on all sales. A cap is lowered like any other threshold, so relief can pay less for the same sales.
 
 ## How it works
 An effort's worth is the sure pay that the person would like as much as their uncertain pay, `-T ln E[exp(-pay / T)]` for a risk tolerance T, less the effort's cost. Each type picks the effort that's worth most, and leaves if even that is worth less than its offer. Profit is the margin on the mean sales of those who stay, less their mean pay.
@@ -111,7 +135,7 @@ The search adds one tier at a time, using differential evolution and then small 
 
 **It can miss the best plan.** Of 48 runs on 16 random teams, all but one came within 0.1% of the best profit that any run found, and that one fell 5.9% short. It's less reliable when a type is only just worth its pay, or the steps are coarse. Of 618 runs on such teams, 14 fell more than 1% short, 7 of those more than 10%, and one found no profit at all. Of 600 runs on teams with a type that's only just worth its pay in a what-if, all found some of the gain, but 36 fell more than 3% short of it, and 17 of those more than 10%. Try other seeds, or more tries, before you settle.
 
-On four cores the example takes about 5 seconds, or 30 with six tiers allowed, or two or three minutes with no practical limit on tiers. Each what-if that counts adds as much again, or a little more: the second example takes about 20 seconds by either measure, and ten what-ifs take 75.
+On four cores the example takes about 5 seconds, or 30 with six tiers allowed, or two or three minutes with no practical limit on tiers. Each what-if that counts adds as much again, or a little more: the second example takes about 20 seconds by either measure, and ten what-ifs take 75. Relief adds next to nothing to the time that each plan takes to judge.
 
 ## What's proved, and what's only tested
 Proved:
@@ -119,7 +143,8 @@ Proved:
 - **Effort and profit are worked out from the same plan.** Its floating-point form has the plan's thresholds, rates and pay at each threshold. When sales are certain, that form never pays less for more, and at any whole amount up to 10¹² it's within half a cent of the exact pay. For uncertain sales, both are only tested.
 - **Every plan that's reported follows the scenario's rules.** Its thresholds are strictly increasing whole amounts, and it has no more tiers than allowed. The search keeps the base pay. That a valid scenario is accepted, and read as it was written, is only tested.
 - **The search returns your own plan unless it has one that's better by the measure you chose.** That's the reported expected profit, or with `--worst-case` the reported worst and then the expected. If no what-if counts, it's the forecast profit. It makes that comparison at the end of every search.
-- **A what-if's figures are exactly those of the same plan with its changed types written in,** so all that's said here of types that leave holds in every case. What-ifs change nothing that's reported as described.
+- **A what-if's figures are exactly those of the same plan with its changed types and lowered thresholds written in,** so all that's said here of types that leave holds in every case. What-ifs change nothing that's reported as described, and no what-if's relief changes another's figures. The expected and worst profits do depend on them all.
+- **Relief never raises a threshold.** It lowers each by its percentage, to the nearest step, halves up, and keeps the rates and the base pay. It leaves out a tier only if the next lands on the same threshold, and the plan that's left follows the scenario's rules. That leaving it out changes nobody's pay is only tested.
 - **Applying a what-if to a team changes just the types that it names, once each, by its percentages, rounded halves up.** That each is applied to the team as described, and which ones are refused, is only tested.
 - **The worst profit is the least of any case's, and the expected profit is never below it, or above the best case's.** The expected profit is held between those two on every call, against rounding errors. That it's the mean weighted by chance, and the name beside the worst profit, are only tested.
 - **The search always ends with a plan.** No check on a threshold, an index or a sum can stop it, or stop its tables from being made. The proof doesn't cover running out of memory or stack, or say how long a search takes.
@@ -135,5 +160,6 @@ Only tested:
 - The integrals and the percentiles, against sums over thin slices, a simulation and a separate model in Python. The proofs above take their answers as given.
 - That the effort that's found is the best one. With certain sales, its worth is within a fifth of a cent of what calculus gives, even at caps and narrow bonuses. With uncertain sales, it's set against 513 even levels, and against random ones near each threshold. Offers and coasting lines are tried where the best effort only just meets them.
 - The tables, by reading them back, and the options and the other exit codes.
-- How good the search is. It's set against every plan on small grids, against best profits that are known by reasoning, even where hardly any plan beats paying no commission, and against the best plans known for mixed teams on fine grids. On both examples it has to come within 0.5% of the best known, by each measure.
+- How good the search is. It's set against every plan on small grids, against best profits that are known by reasoning, even where hardly any plan beats paying no commission, and against the best plans known for mixed teams on fine grids. On all three examples it has to come within 0.5% of the best known, by each measure.
+- That the search applies each case's relief to the plans that it tries. Its last comparison, with your own plan, is proved to.
 - That what-ifs with no chance don't change the plan that plain `search` finds, and which tiers are worth keeping.
