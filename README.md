@@ -161,5 +161,5 @@ Only tested:
 - That the effort that's found is the best one. With certain sales, its worth is within a fifth of a cent of what calculus gives, even at caps and narrow bonuses. With uncertain sales, it's set against 513 even levels, and against random ones near each threshold. Offers and coasting lines are tried where the best effort only just meets them.
 - The tables, by reading them back, and the options and the other exit codes.
 - How good the search is. It's set against every plan on small grids, against best profits that are known by reasoning, even where hardly any plan beats paying no commission, and against the best plans known for mixed teams on fine grids. On all three examples it has to come within 0.5% of the best known, by each measure.
-- That the search applies each case's relief to the plans that it tries. Its last comparison, with your own plan, is proved to.
+- That the search applies each case's relief to the plans that it tries. The proof above covers just its last comparison, with your own plan.
 - That what-ifs with no chance don't change the plan that plain `search` finds, and which tiers are worth keeping.
