@@ -138,28 +138,30 @@ The search adds one tier at a time, using differential evolution and then small 
 On four cores the example takes about 5 seconds, or 30 with six tiers allowed, or two or three minutes with no practical limit on tiers. Each what-if that counts adds as much again, or a little more: the second example takes about 20 seconds by either measure, and ten what-ifs take 75. Relief adds next to nothing to the time that each plan takes to judge.
 
 ## What's proved, and what's only tested
+The proofs cover the rules of pay, and how a report's figures fit together. They don't show that a figure is right: finding a type's best effort, averaging over luck, reading the scenario and the options, and laying out the tables and the JSON are only tested.
+
 Proved:
-- **Selling more never lowers pay.** Pay is exactly the base plus each tier's rate on the sales inside it, and commission is never negative or more than the sales.
-- **Effort and profit are worked out from the same plan.** Its floating-point form has the plan's thresholds, rates and pay at each threshold. When sales are certain, that form never pays less for more, and at any whole amount up to 10¹² it's within half a cent of the exact pay. For uncertain sales, both are only tested.
-- **Every plan that's reported follows the scenario's rules.** Its thresholds are strictly increasing whole amounts, and it has no more tiers than allowed. The search keeps the base pay. That a valid scenario is accepted, and read as it was written, is only tested.
-- **The search returns your own plan unless it has one that's better by the measure you chose.** That's the reported expected profit, or with `--worst-case` the reported worst and then the expected. If no what-if counts, it's the forecast profit. It makes that comparison at the end of every search.
-- **A what-if's figures are exactly those of the same plan with its changed types and lowered thresholds written in,** so all that's said here of types that leave holds in every case. What-ifs change nothing that's reported as described, and no what-if's relief changes another's figures. The expected and worst profits do depend on them all.
-- **Relief never raises a threshold.** It lowers each by its percentage, to the nearest step, halves up, and keeps the rates and the base pay. It leaves out a tier only if the next lands on the same threshold, and the plan that's left follows the scenario's rules. That leaving it out changes nobody's pay is only tested.
-- **Applying a what-if to a team changes just the types that it names, once each, by its percentages, rounded halves up.** That each is applied to the team as described, and which ones are refused, is only tested.
-- **The worst profit is the least of any case's, and the expected profit is never below it, or above the best case's.** The expected profit is held between those two on every call, against rounding errors. That it's the mean weighted by chance, and the name beside the worst profit, are only tested.
-- **The search always ends with a plan.** No check on a threshold, an index or a sum can stop it, or stop its tables from being made. The proof doesn't cover running out of memory or stack, or say how long a search takes.
-- **A type leaves exactly when the effort that was found for it is worth less than its offer,** to the cent. Otherwise it coasts exactly when that effort, to a hundredth of a percent, is below the line. That effort is between none and full, but that it's the best one is only tested.
-- **A type that leaves brings in nothing.** Its row has no sales, pay or spread. The team's sales and pay are the sums over those who stay, profit is the margin on those sales less that pay, and the spread of pay is taken over just those people.
-- **The report that's printed is made from those figures,** for the scenario that was read. What the tables and the JSON show of them is only tested, including the dashes for a type that leaves.
-- **Exit code 0 means that the output was written.**
+- **Selling more never lowers pay.** Pay is exactly the base plus each tier's rate on the sales inside it. Commission is never negative, or more than the sales.
+- **When sales are certain, effort and profit are worked out from that pay,** to within half a cent at any whole amount up to 10¹². There too, selling more never pays less. For uncertain sales, both are only tested.
+- **Every plan that's reported follows the scenario's rules.** Its thresholds are strictly increasing whole amounts, and it has no more tiers than allowed. The search keeps the base pay.
+- **A type leaves exactly when the effort that was found for it is worth less than its offer,** to the cent. Otherwise it coasts exactly when that effort, to a hundredth of a percent, is below the coasting line. Effort is always between none and full.
+- **A type that leaves brings in nothing,** in every case. It has no sales or pay, and the team's sales, pay, profit and spread of pay count just those who stay.
+- **A what-if changes just the types that it names, once each, by its percentages, rounded halves up.** That it starts from the team as described is only tested.
+- **Relief never raises a threshold.** It lowers each by its percentage, to the nearest step, halves up, and keeps the rates and the base pay. It leaves out a tier only if the next lands on the same threshold. That leaving it out changes nobody's pay is only tested.
+- **A what-if's figures are exactly those of the same plan with its changed types and lowered thresholds written in.** It changes nothing in the figures as described, or in another what-if's.
+- **The worst profit is the least of any case's.** The expected profit lies between that and the best case's, which is checked on every call. That it's the mean weighted by chance, and the name beside the worst profit, are only tested.
+- **The search returns your own plan unless it has a better one,** which is checked at the end of every search. Better means more profit, or more expected profit if a what-if has a chance. With `--worst-case` and what-ifs, it means a higher worst profit, or the same worst and a higher expected profit. It isn't proved to find a better plan when there is one, and `--worst-case` is known to miss much higher expected profits at the same worst profit. See [REVIEWS.md](REVIEWS.md).
+- **The search always ends with a plan, and its tables can always be made,** unless it runs out of memory or stack. The proof doesn't say how long that takes.
+- **The report that's printed is made from these figures,** for the scenario that was read, and exit code 0 means that it was written.
 
 Checked at run time, as a scenario is read: its thresholds are strictly increasing whole amounts, every number is in its range, and its plan follows its rules.
 
 Only tested:
+- That a valid scenario is accepted and read as it was written, and which what-ifs are refused.
 - The formulas for an effort's sales, cost and worth, and its rounding to a hundredth of a percent. The proofs above use them as definitions.
 - The integrals and the percentiles, against sums over thin slices, a simulation and a separate model in Python. The proofs above take their answers as given.
 - That the effort that's found is the best one. With certain sales, its worth is within a fifth of a cent of what calculus gives, even at caps and narrow bonuses. With uncertain sales, it's set against 513 even levels, and against random ones near each threshold. Offers and coasting lines are tried where the best effort only just meets them.
-- The tables, by reading them back, and the options and the other exit codes.
-- How good the search is. It's set against every plan on small grids, against best profits that are known by reasoning, even where hardly any plan beats paying no commission, and against the best plans known for mixed teams on fine grids. On all three examples it has to come within 0.5% of the best known, by each measure.
+- What the tables and the JSON show, including the dashes for a type that leaves. Also the options, and the other exit codes.
+- How good the search is. It's set against every plan on small grids, against best profits that are known by reasoning, even where hardly any plan beats paying no commission, and against the best plans known for mixed teams on fine grids. On all three examples it has to come within 0.5% of the best known, by each measure. For `--worst-case` that covers just the worst profit.
 - That the search applies each case's relief to the plans that it tries. The proof above covers just its last comparison, with your own plan.
 - That what-ifs with no chance don't change the plan that plain `search` finds, and which tiers are worth keeping.
