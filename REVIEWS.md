@@ -42,3 +42,55 @@ These follow README.md or NOTES.md, but each could hurt a user.
 - About 70 odd inputs: ways to write a number, the ends of ranges, repeated and misspelled fields, a byte order mark, other encodings, a file cut short or given twice, control characters in names, and a report piped back in. Also a full disk and a closed output. Each was read rightly or refused.
 - Both searches on 175 random teams with relief. Every new plan read back to the same figures, and had no idle tier. Then on 800 more, against every plan on a grid (see 5 above).
 - Size and time, on four cores. `evaluate` takes under half a second for 20,000 types, or for 2,000 tiers. Of 234 searches with the finest steps, the slowest takes 51 seconds. The first example with ten what-ifs took 91 seconds, or 187 when they cut sales by up to 50%, where README.md says 75. The second example took 29, where it says about 20.
+
+## 2027-01-09, second review, of 09a92d2
+This looked where the review above didn't. It found three bugs, all smaller than that one, which is still open. None gave a wrong profit or verdict.
+
+### Bug 1: a search's time grows much faster than its number of what-ifs
+Give examples/team.json N what-ifs, each with a chance of 2%, that cut sales in even steps down to 40% lower. So with 20, they're -2%, -4% and so on. Run `search`. These times are for the release build, on four idle cores:
+
+| What-ifs | 0 | 2 | 5 | 10 | 20 | 40 |
+|-|-|-|-|-|-|-|
+| Seconds | 3 | 14 | 35 | 103 | 306 | 639 |
+| Seconds for each case | 3 | 5 | 6 | 9 | 15 | 16 |
+
+**The right answer** is a minute or two for 20, and two to four minutes for 40. README.md says that each what-if "adds as much again, or a little more", but here each adds five times as much. The search took 5 and 11 minutes, and printed nothing until it ended. 20 what-ifs that raise sales by up to 5% took 143 seconds.
+
+### Bug 2: a team's percentile of pay is wrong when it falls between two uncertain types
+Run `evaluate` on this:
+
+    {"margin_percent": 30, "rules": {"max_tiers": 1},
+     "plan": {"base_pay": 0, "tiers": [{"threshold": 0, "rate_percent": 10}]},
+     "types": [{"name": "Inside", "headcount": 5, "sales_at_no_effort": 100000, "sales_at_full_effort": 200000,
+                "uncertainty_percent": 5, "full_effort_cost": 1000, "outside_offer": 0},
+               {"name": "Field", "headcount": 5, "sales_at_no_effort": 500000, "sales_at_full_effort": 1000000,
+                "uncertainty_percent": 5, "full_effort_cost": 1000, "outside_offer": 0}]}
+
+**The right answer** is a median pay of 33,333. NOTES.md says that it's the pay at the median of sales, and makes an exception only for certain sales. Both types give full effort, and sales of 333,333 are as many deviations above 200,000 as below 1,000,000. That holds for any uncertainty that the two share.
+
+The program prints 33,333 with both uncertainties at 10%, but 28,292 at 5%, and 23,317 at 2%. The same goes for p10 with headcounts of 1 and 9: it's 28,292 at 5%, where it should be about 33,000. The harm is small, since hardly anyone earns any of these amounts.
+
+### Bug 3: the search replaces your plan with one that's no better
+Run `search` on this:
+
+    {"margin_percent": 30, "rules": {"max_tiers": 1, "threshold_step": 5000, "rate_step_percent": 0.1},
+     "plan": {"base_pay": 0, "tiers": [{"threshold": 100000, "rate_percent": 20}]},
+     "types": [{"name": "Rep", "headcount": 5, "sales_at_no_effort": 100000, "sales_at_full_effort": 600000,
+                "uncertainty_percent": 5, "full_effort_cost": 25000, "outside_offer": 75000}]}
+
+**The right answer** is "No better plan was found", by rule 6 in NOTES.md. This plan already gets full effort for just the outside offer, and earns 400,000.00.
+
+With each of seeds 1 to 8, the best plan found is 25% above 200,000, and the report ends "Profit rises by 0." That plan earns 400,000.00 too, and spreads pay more widely. Nor is it better by a fraction of a cent: both pay 100,000 at the median of sales, and the higher threshold and rate can only make the mean pay higher. With one what-if that changes nothing, at a chance of 1%, the search keeps your plan.
+
+Of 200 such plans that were already the best to within a unit or so, 27 were replaced. In most of those the profit was the same to the cent, though some do gain a fraction of one.
+
+### For the owner to decide
+1. **Should the search offer rates above the margin, with no warning?** `max_rate_percent` is 100 by default. Leave it out of the first example, and allow four tiers. The best plan ends with 53.3% above 1,905,000, on a margin of 30%, so the company loses money on each sale there. It earns 259 more than the plan that's found with rates held to 30%. But if the Stars sell 50% more, it earns 355,622 less than that plan, and if they sell double, 1,061,240 less.
+2. **Should README.md warn of teams whose types differ greatly in size?** It says that the search is less reliable with coarse steps, or a type that's only just worth its pay. Of 25 teams with one person who sells about 30 times what the others do, 3 fell 3% to 6% short of what other seeds or `--tries 32` found, on steps of 1,000 and 0.1%. On the worst, seven of seeds 1 to 8 agreed on the same short profit, so agreement between seeds is no sign that it's the best.
+
+### What was tried
+- The plans that the search finds, since they sit on the cliffs that random plans miss. For 250 teams on the finest steps, a separate model agreed on every type's worth and effort. Each plan was then fed back in with another seed, and set against a search on coarser steps, which beat it by over 2% just once.
+- The tables against the JSON, on 4,000 random scenarios, with amounts from units to 10¹¹, and the ends of the ranges of steepness and risk tolerance. They agreed but for rounding. JSON can show a profit as `-0.0`.
+- 125 teams with very unequal types, margins of 2% to 4% or of 90%, a large type that sells little, or relief of 50% to 100%, each with three seeds and with `--tries 32`. The default fell over 2% short on five, three of which are in question 2.
+- Starting plans of 5 to 40 tiers, with one try, and teams of 10 to 100 types. The slowest took 130 seconds, for 40 tiers, and 100 types took 38.
+- Wrong, repeated and extreme options. A scenario through a link, a loop of links, a pipe or an odd file name, a folder in its place, and closed standard input and output. Each worked or was refused with the right exit code. A seed found the same plan on one, two and four cores.
