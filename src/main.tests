@@ -580,3 +580,36 @@ test "both searches judge a plan with its relief, and list both plans' tiers" wi
       == CommandResult { stdout: "{starting}\n\n{best}\n{rise}\n" }
   })
 }
+
+// Both types give full effort, so their median sales are 200,000 and 1,000,000.
+const far_apart = `
+  {
+    "margin_percent": 30,
+    "rules": {"max_tiers": 2},
+    "plan": {"base_pay": 0, "tiers": [{"threshold": 0, "rate_percent": 10}]},
+    "types": [{
+      "name": "Inside", "sales_at_no_effort": 100000, "sales_at_full_effort": 200000,
+      "full_effort_cost": 1000, "outside_offer": 0, INSIDE
+    }, {
+      "name": "Field", "sales_at_no_effort": 500000, "sales_at_full_effort": 1000000,
+      "full_effort_cost": 1000, "outside_offer": 0, FIELD
+    }]
+  }
+  `
+
+fn people_and_luck(headcount: Int, uncertainty: Int) -> Text {
+  `"headcount": ` + "{headcount}" + `, "uncertainty_percent": ` + "{uncertainty}"
+}
+
+test "a team's percentile may fall between far-apart types" with scenarios {
+  (inside, field, spread) = each(
+    (people_and_luck(5, 5), people_and_luck(5, 5), "p10 19,158, median 33,333, p90 104,208"),
+    (people_and_luck(1, 2), people_and_luck(9, 2), "p10 33,311, median 99,721, p90 102,441"),
+    (people_and_luck(5, 5), people_and_luck(5, 0), "p10 19,158, median 100,000, p90 100,000"),
+  )
+  scenario = far_apart.replace("INSIDE", inside).replace("FIELD", field)
+  with_tool(() => {
+    lines = run_command("evaluate -", input: scenario).stdout.lines()
+    expect lines.filter(line => line.starts_with("Spread")) == ["Spread of pay: {spread}"]
+  })
+}
