@@ -14,6 +14,7 @@
 7. A what-if's figures are exactly what `evaluate` gives with its changed types and its lowered thresholds written in. So in every case, a type that leaves brings in nothing.
 8. The expected profit is never below the worst profit, nor above the best case's.
 9. Relief never raises a threshold, and changes nothing that's reported for the same plan in another case.
+10. A percentile of pay is the pay at that percentile of sales.
 
 ## Other rules that a user would notice
 - The best plan may drive a type away, if that raises profit. Leaving costs the company only that type's sales.
@@ -22,7 +23,7 @@
 - A type whose effort equals the coasting line, to a hundredth of a percent, isn't coasting.
 - A type that's torn between two efforts gives the lower one. It's torn if the extra effort gains it no more than a tenth of a cent over the whole range of effort, or a share of that over part of it.
 - A type that leaves isn't paid or replaced, and isn't counted in the spread of pay. In JSON it has no `pay_spread`, and nor does a team that everyone leaves.
-- A percentile of pay is the pay at that percentile of sales, to the nearest whole amount of sales. So it's coarse if amounts are given in thousands or millions. If it falls exactly between two types whose sales are certain, it's the lower one's pay.
+- A percentile of sales is found to the nearest whole amount. If it falls in the gap between two types, it's where luck takes as many people up across it as down. So if just one of the two has certain sales, it's that one's, and if both do, it's the lower one's.
 - The starting plan has to follow all of the scenario's rules, for `evaluate` as well as `search`. One with too many tiers is refused, and not trimmed to fit.
 - An unknown field in a scenario is refused, so that a misspelling can't go unnoticed.
 - The search keeps a tier only if it adds more than 0.01% to profit, or with what-ifs to the expected profit. With `--worst-case` it has to add that much to the worst profit, or to the expected profit without lowering the worst. The search stops adding tiers once two in a row don't. If it can't beat the starting plan, that's returned as it was written.

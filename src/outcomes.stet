@@ -11,13 +11,12 @@ pub data Sales { median: F64, deviation: F64 }
 
 pub fn Sales.mean(self) -> F64 { @mean_above(0.0) }
 
-// `amount` mustn't be negative.
-pub fn Sales.chance_at_most(self, amount: F64) -> F64 {
-  if @deviation == 0.0 {
-    return if @median <= amount { 1.0 } else { 0.0 }
-  }
-
-  upper_tail((@median - amount) / @deviation)
+// The logarithm of the chance that luck takes sales from their median to the other side of
+// `amount`, which mustn't be negative.
+pub fn Sales.log_chance_of_crossing(self, amount: F64) -> F64 {
+  if @deviation == 0.0 { return -F64.infinity() }
+  z = (amount - @median).abs() / @deviation
+  signed_tail(z).ln() - z * z / 2.0
 }
 
 // The mean of the part of sales that's above `threshold`, which mustn't be negative.
@@ -143,9 +142,9 @@ fn Curve.log_mean_disutility(self, sales: Sales, tolerance: F64) -> F64 {
 }
 
 // A sum of terms that may be far too small for a float. Its value is exp(exponent) * factor.
-type LogSum { exponent: F64 = F64.min_value(), factor: F64 = 0.0 }
+pub data LogSum { exponent: F64 = F64.min_value(), factor: F64 = 0.0 }
 
-fn LogSum.add(edit self, exponent: F64, factor: F64) {
+pub fn LogSum.add(edit self, exponent: F64, factor: F64) {
   if exponent > @exponent {
     @factor = @factor * (@exponent - exponent).exp() + factor
     @exponent = exponent
@@ -154,7 +153,7 @@ fn LogSum.add(edit self, exponent: F64, factor: F64) {
   }
 }
 
-fn LogSum.ln(self) -> F64 { @exponent + @factor.ln() }
+pub fn LogSum.ln(self) -> F64 { @exponent + @factor.ln() }
 
 fn density(z: F64) -> F64 { (-z * z / 2.0).exp() / tau.sqrt() }
 

@@ -2,21 +2,21 @@ import random
 import ./plan { Tier }
 import ./samples { flat_rate }
 
-fn group(people: F64, median: F64, deviation: F64) -> Group {
+fn group(people: Int, median: F64, deviation: F64) -> Group {
   Group { people, sales: Sales { median, deviation } }
 }
 
 test "one type's percentiles are 1.28155 deviations from its median" {
-  expect pay_spread(flat_rate(10), [group(3.0, 500_000.0, 100_000.0)])
+  expect pay_spread(flat_rate(10), [group(3, 500_000.0, 100_000.0)])
     == Spread { p10: 67_184.5, median: 80_000, p90: 92_815.5 }
 }
 
 test "bad luck pays no less than the base" {
-  expect pay_spread(flat_rate(10), [group(1.0, 1000.0, 1000.0)])?.p10 == 30_000
+  expect pay_spread(flat_rate(10), [group(1, 1000.0, 1000.0)])?.p10 == 30_000
 }
 
 test "types count by their headcount" {
-  groups = [group(2.0, 3000.0, 0.0), group(1.0, 1000.0, 0.0), group(7.0, 2000.0, 0.0)]
+  groups = [group(2, 3000.0, 0.0), group(1, 1000.0, 0.0), group(7, 2000.0, 0.0)]
   expect pay_spread(flat_rate(10), groups) == Spread { p10: 30_100, median: 30_200, p90: 30_300 }
 }
 
@@ -36,7 +36,7 @@ test "a mixed team's percentiles match a simulation" {
 
   pays.sort_by(pay => pay)
 
-  spread = pay_spread(plan, [group(1.0, 30_000.0, 6000.0), group(3.0, 10_000.0, 3000.0)])
+  spread = pay_spread(plan, [group(1, 30_000.0, 6000.0), group(3, 10_000.0, 3000.0)])
     else panic("there are groups")
   expect F64(spread.p10).is_near(pays[20_000], 3.0)
   expect F64(spread.median).is_near(pays[100_000], 3.0)
@@ -50,8 +50,8 @@ const all_of_sales = Plan { base_pay: 0, tiers: [Tier { threshold: 0, rate: 100 
 // `tenths` of the team are on the low side. So far, `low` of them are there, and `high` aren't.
 fn percentile_between(take groups: List<Group>, low: Int, high: Int, tenths: Int) -> Pay {
   tenth = low + high
-  groups.push(group(F64(tenth * tenths - low), 0.0, 0.0))
-  groups.push(group(F64(tenth * (10 - tenths) - high), F64(max_sold), 0.0))
+  groups.push(group(tenth * tenths - low, 0.0, 0.0))
+  groups.push(group(tenth * (10 - tenths) - high, F64(max_sold), 0.0))
 
   spread = pay_spread(all_of_sales, groups) else panic("there are groups")
   match tenths {
@@ -78,7 +78,7 @@ test "a percentile is where as many are lucky as unlucky enough to cross it, how
     deviations = F64(up_to_ten_to(5, edit rng)) / 10.0
     for direction in [-1.0, 1.0] {
       gap = F64(sold) * (0.01 + 0.98 * rng.float())
-      groups.push(group(F64(people), F64(sold) + direction * gap, gap / deviations))
+      groups.push(group(people, F64(sold) + direction * gap, gap / deviations))
     }
 
     side += people
@@ -96,6 +96,6 @@ test "a percentile in the gap beside a certain type is its pay, or the lower's i
   luck = F64(more - less) / F64(10 * up_to_ten_to(4, edit rng))
 
   (low_luck, high_luck, sold) = each((luck, 0.0, more), (0.0, luck, less), (0.0, 0.0, less))
-  groups = [group(F64(low), F64(less), low_luck), group(F64(high), F64(more), high_luck)]
+  groups = [group(low, F64(less), low_luck), group(high, F64(more), high_luck)]
   expect percentile_between(groups, low, high, tenths) == Pay(sold)
 }

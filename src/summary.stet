@@ -73,7 +73,7 @@ spec fn TypeSummary.shows(self, seller: Seller, response: Response) -> Bool {
 }
 
 spec fn group_of(seller: Seller, curve: Curve) -> Group {
-  Group { people: F64(seller.headcount), sales: sales_at_best_effort(seller, curve) }
+  Group { people: seller.headcount, sales: sales_at_best_effort(seller, curve) }
 }
 
 spec fn groups_who_stay(sellers: [Seller], curve: Curve) -> [Group] {
@@ -257,5 +257,5 @@ fn summarize_type(plan: Plan, seller: Seller, response: Response) -> TypeSummary
 
 fn groups_staying(seller: Seller, response: Response) -> List<Group> {
   if response.verdict is :leaves { return [] }
-  [Group { people: F64(seller.headcount), sales: seller.sales(response.effort) }]
+  [Group { people: seller.headcount, sales: seller.sales(response.effort) }]
 }
