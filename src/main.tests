@@ -613,3 +613,57 @@ test "a team's percentile may fall between far-apart types" with scenarios {
     expect lines.filter(line => line.starts_with("Spread")) == ["Spread of pay: {spread}"]
   })
 }
+
+test "a last tier that pays more than the margin is warned of, as it's written" with scenarios {
+  scenario = `
+    {
+      "margin_percent": 30,
+      "rules": {
+        "max_tiers": 3, "max_rate_percent": 40, "threshold_step": 5000, "rate_step_percent": 0.1
+      },
+      "plan": {"base_pay": 40000, "tiers": [
+        {"threshold": 200000, "rate_percent": 10}, {"threshold": 900000, "rate_percent": 30.1}
+      ]},
+      "types": [{
+        "name": "Rep", "headcount": 10, "sales_at_no_effort": 200000,
+        "sales_at_full_effort": 800000, "uncertainty_percent": 10, "full_effort_cost": 30000,
+        "outside_offer": 45000
+      }],
+      "what_ifs": [{"name": "Bad year", "chance_percent": 20, "change_percent": {"sales": -10},
+        "quota_relief_percent": 10}]
+    }
+    `
+  ending = """
+    Would quit: nobody
+    Warning: sales above 900,000 pay 30.10%, more than the margin of 30.00%.
+
+    What if       Chance     Profit  Would coast  Would quit
+    As described  80.00%  1,391,866  nobody       nobody
+    Bad year      20.00%  1,212,679  nobody       nobody
+
+    Expected profit: 1,356,028
+    Worst profit: 1,212,679 (Bad year)
+    Tiers in Bad year: 10.00% above 180,000; 30.10% above 810,000
+
+    """
+  with_tool(() => {
+    result = run_command("evaluate -", input: scenario)
+    expect (result.exit_code, result.stderr) == (0, "") and result.stdout.ends_with(ending)
+
+    expect not run_command("evaluate - --json", input: scenario).stdout.contains("margin")
+  })
+}
+
+test "a search warns of both plans, and may still offer such a plan" with scenarios {
+  // The only rate is 50%. From 900,000 it just buys full effort, and earns 170,000.
+  scenario = textbook
+    .replace(`"max_tiers": 1`, `"max_tiers": 1, "threshold_step": 100000, "rate_step_percent": 50`)
+    .replace("[]", `[{"threshold": 0, "rate_percent": 100}]`)
+  with_tool(() => {
+    lines = run_command("search -", input: scenario).stdout.lines()
+    expect lines.filter(line => line.starts_with("Warning")) == [
+      "Warning: sales above 0 pay 100.00%, more than the margin of 25.00%.",
+      "Warning: sales above 900,000 pay 50.00%, more than the margin of 25.00%.",
+    ]
+  })
+}
