@@ -1,7 +1,8 @@
-import ./plan { Percent }
+import ./plan { Hundredths, Percent, max_amount }
 import ./samples {
   PlanSample, SellerSample, flat_rate, plan_from, scenario_with, seller_from, textbook_seller,
 }
+import ./scenario { Scenario }
 import ./seller { Seller }
 import ./summary { summarize }
 
@@ -56,6 +57,24 @@ test "the tables read back as the summary that they were made from" (
     words = words_after(text, "Spread of pay:")
     expect shows([words[1], words[3], words[5]], [F64(pay.p10), F64(pay.median), F64(pay.p90)])
   }
+}
+
+test "a report warns just when the best sellers' extra sales cost more than they earn" (
+  sample: PlanSample,
+  seller: SellerSample,
+  any_margin: Percent,
+) {
+  plan = plan_from(sample)
+  rate = plan.tiers.last()?.rate else 0
+  near = Percent.of(rate + Hundredths.units(each(-1, 0, 1))) else return
+  margin = each(any_margin, near)
+  scenario = Scenario { ..scenario_with([seller_from(seller)]), margin }
+  lines = describe("Plan", summarize(scenario, plan)).lines()
+
+  // Each extra 100 of sales earns the company `margin`.
+  loses_money = F64(plan.pay(max_amount + 100) - plan.pay(max_amount)) > F64(margin)
+  expect lines.count(line => line.starts_with("Warning")) == if loses_money { 1 } else { 0 }
+  if loses_money { expect lines[lines.size - 2].starts_with("Would quit: ") }
 }
 
 fn at_rate(rate: Percent) -> Summary {
