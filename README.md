@@ -33,6 +33,10 @@ Tests a commission plan before you announce it. You describe made-up types of sa
 
 A row's sales and pay are the means for one person, and p10 and p90 are percentiles of pay. "Over offer" is how much better the job is than the type's outside offer. The most profitable plan often leaves a type almost nothing there, and may only just repay its effort, which the report doesn't show. For a safety margin, add [what-ifs](#what-ifs).
 
+If a plan's last tier pays more than the margin, the company loses money on every sale in it. The search may still offer such a plan, unless `max_rate_percent` rules it out. The tables then have this line after "Would quit:", with the plan's own threshold, before any relief:
+
+    Warning: sales above 1,905,000 pay 53.30%, more than the margin of 30.00%.
+
 `-` in place of a file reads standard input. The exit code is 1 for a mistake in the scenario, 2 for a wrong option or an unreadable file, and 3 if output was lost, as to a full disk or a closed pipe.
 
 ## The scenario

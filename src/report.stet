@@ -87,6 +87,15 @@ fn totals_table(summary: Summary) -> Text {
     + "\nSpread of pay: {spread_text(summary.pay_spread)}\n"
     + "Would coast: {names_with(summary.types, :coasts)}\n"
     + "Would quit: {names_with(summary.types, :leaves)}\n"
+    + (warning(summary.plan, summary.margin) else "")
+}
+
+// Only the last tier has no end to the sales that it can lose money on.
+fn warning(plan: Plan, margin: Percent) -> Text? {
+  last = try plan.tiers.last()
+  if last.rate <= margin { return none }
+  "Warning: sales above {last.threshold.with_commas()} pay {last.rate}%, "
+    + "more than the margin of {margin}%.\n"
 }
 
 fn cases_table(summary: Summary) -> Text? {

@@ -27,6 +27,7 @@ pub data TypeSummary {
 
 pub data Summary {
   plan: Plan,
+  margin: Percent = 100,  // JSON leaves this out, so it needs a default.
   profit: F64,
   sales: F64,
   pay: F64,
@@ -56,6 +57,7 @@ pub data Comparison { starting: Summary, best: Summary }
 
 pub Summary is Json {
   omits_defaults = true
+  skip margin
   skip chance
   skip worst_name
 }
@@ -233,6 +235,7 @@ fn summarize_team(scenario: Scenario, plan: Plan) -> Summary {
 
   Summary {
     plan,
+    margin: scenario.margin,
     profit: team.profit.round_to(2),
     sales: team.sales.round_to(2),
     pay: team.pay.round_to(2),
