@@ -667,3 +667,23 @@ test "a search warns of both plans, and may still offer such a plan" with scenar
     ]
   })
 }
+
+test "a plan that's already the best isn't replaced by one that earns the same" with scenarios {
+  scenario = `
+    {
+      "margin_percent": 30,
+      "rules": {"max_tiers": 1, "threshold_step": 5000, "rate_step_percent": 0.1},
+      "plan": {"base_pay": 0, "tiers": [{"threshold": 100000, "rate_percent": 20}]},
+      "types": [{
+        "name": "Rep", "headcount": 5, "sales_at_no_effort": 100000, "sales_at_full_effort": 600000,
+        "uncertainty_percent": 5, "full_effort_cost": 25000, "outside_offer": 75000
+      }]
+    }
+    `
+  with_tool(() => {
+    starting = run_command("evaluate -", input: scenario).stdout.replace("Plan,", "Starting plan,")
+    expect starting.contains("\nProfit    400,000\n")
+    expect run_command("search -", input: scenario)
+      == CommandResult { stdout: "{starting}\nNo better plan was found.\n" }
+  })
+}
