@@ -89,6 +89,25 @@ test "the rise in profit is the best plan's less the starting plan's, even from 
     .ends_with("\n\nProfit rises by 200,000.\n")
 }
 
+type Cents = Int where -100_000_000_000_000 <= it <= 100_000_000_000_000
+
+test "the last line names the worst profit only if that rose by 1.00 or more" (cents: Cents) {
+  (gain, line) = each(
+    (0, "Expected profit rises by 500."),
+    (1, "Expected profit rises by 500."),
+    (99, "Expected profit rises by 500."),
+    (100, "Worst profit rises by 1."),
+  )
+  starting = Summary { ..at_rate(5), expected_profit: 2e12, worst_profit: F64(cents) / 100.0 }
+  best = Summary {
+    ..at_rate(10),
+    expected_profit: 2e12 + 500.0,
+    worst_profit: F64(cents + gain) / 100.0,
+  }
+
+  expect compare(Comparison { starting, best }, worst_case: true).ends_with("\n\n{line}\n")
+}
+
 test money {
   1_234_567.5 => "1,234,568"
   -999.5      => "-1,000"

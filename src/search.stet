@@ -53,7 +53,7 @@ fn beats_own_plan(scenario: Scenario, measure: Measure, plan: Plan) -> Bool {
   (after, before) is (some(more), some(less)) and more > less
 }
 
-// Whether a plan beats the scenario's own, by the measure that was chosen.
+// Whether a plan gains 1.00 or more on the scenario's own, by the measure that was chosen.
 spec fn is_better(scenario: Scenario, worst_case: Bool, plan: Plan) -> Bool {
   if not (scenario.rules.allows(plan) and scenario.rules.allows(scenario.plan)) { return false }
 
@@ -61,16 +61,21 @@ spec fn is_better(scenario: Scenario, worst_case: Bool, plan: Plan) -> Bool {
   expects_more = exceeds(found.expected_profit, own.expected_profit)
   if worst_case and not scenario.what_ifs.is_empty() {
     exceeds(found.worst_profit, own.worst_profit)
-      or (found.worst_profit == own.worst_profit and expects_more)
+      or (expects_more and is_at_least(found.worst_profit, own.worst_profit))
   } else if scenario.what_ifs.any(case => case.chance > 0) {
     expects_more
   } else {
-    forecast(scenario, plan).profit > forecast(scenario, scenario.plan).profit
+    exceeds(found.profit, own.profit)
   }
 }
 
+// A summary's figures are in whole cents, so this is a gain of 100 cents or more.
 spec fn exceeds(figure: F64?, other: F64?) -> Bool {
-  figure is some(more) and other is some(less) and more > less
+  figure is some(more) and other is some(less) and more - less > 0.995
+}
+
+spec fn is_at_least(figure: F64?, other: F64?) -> Bool {
+  figure is some(more) and other is some(less) and more >= less
 }
 
 // Allows one more tier at a time, until two in a row add nothing worthwhile.

@@ -350,6 +350,25 @@ test "a plan that's only matched is kept as it was written, by either measure" {
   expect search(scenario, Tuning { ..quick, worst_case: each(false, true) }).plan == team.plan
 }
 
+test "a plan is replaced for a gain of 1.00, and not for 0.99, by every measure" {
+  (what_ifs, worst_case) = each((0, false), (1, false), (1, true))
+  var rng = random.new(each(0..20))
+
+  // Sales of 100 come at no effort, so dropping a flat rate of r% gains just r.
+  rate: Percent = each(0.01, 0.99, 1)
+  fixed = Seller { ..textbook_seller(), sales_at_no_effort: 100, sales_at_full_effort: 100 }
+  team = Scenario {
+    margin: Hundredths.units(rng.below(10_000)),
+    rules: Rules { max_tiers: 1, threshold_step: 1000 },
+    plan: Plan { ..flat_rate(rate), base_pay: rng.below(10.pow(rng.below(12))) },
+    sellers: [fixed],
+  }
+
+  scenario = with_what_ifs(team, List.filled(what_ifs, (50, Changes {})))
+  found = search(scenario, Tuning { ..quick, worst_case }).plan
+  expect (found == scenario.plan) == (rate < 1)
+}
+
 fn with_relief(
   take team: Scenario,
   chance: Percent,
