@@ -10,7 +10,7 @@
 3. No plan that's reported has more tiers than I allowed.
 4. A type leaves exactly when its best outcome is worse than its outside offer, and then it brings in no sales.
 5. The effort that's reported for a type is the one that it would prefer, even when the plan tempts it to two very different efforts.
-6. The search returns my own plan unless it has one that's better by the measure I chose.
+6. The search returns my own plan unless it gains at least 1.00 by the measure I chose, comparing figures to the cent. With `--worst-case`, that's the worst profit, or else the expected profit with the worst no lower.
 7. A what-if's figures are exactly what `evaluate` gives with its changed types and its lowered thresholds written in. So in every case, a type that leaves brings in nothing.
 8. The expected profit is never below the worst profit, nor above the best case's.
 9. Relief never raises a threshold, and changes nothing that's reported for the same plan in another case.
@@ -32,5 +32,5 @@
 - A what-if's name and its types' names are matched exactly, so "as described" is allowed. None of its fields may be `null`.
 - A what-if with relief above 0 has its "Tiers in" line, and its `plan` in JSON, even if every threshold rounds back to where it was. Tiers that relief leaves side by side at the same rate are still listed apart.
 - A percentage may be written in quotes or with extra zeros, so `"15"` and `15.000` are both read as 15.
-- The expected and worst profits are worked out from each case's profit rounded to cents, and plans are compared on them to the cent. But if no what-if has a chance, plain `search` compares plans just as it does without them.
-- With what-ifs, a search that finds a better plan ends with "Worst profit rises by N." if `--worst-case` raised that by a cent or more, and otherwise with "Expected profit rises by N."
+- The expected and worst profits are worked out from each case's profit rounded to cents, and plans are compared on them to the cent. But if no what-if has a chance, plain `search` finds the same plan as it does without them.
+- With what-ifs, a search that finds a better plan ends with "Worst profit rises by N." if `--worst-case` raised that by 1.00 or more, and otherwise with "Expected profit rises by N."

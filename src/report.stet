@@ -4,7 +4,7 @@ import unicode
 import ./forecast { Verdict }
 import ./plan { Percent, Plan }
 import ./spread { Spread }
-import ./summary { CaseSummary, Comparison, Summary, TypeSummary }
+import ./summary { CaseSummary, Comparison, Summary, TypeSummary, is_a_rise }
 import ./what_if { as_described }
 
 pub fn compare(plans: Comparison, worst_case: Bool = false) -> Text {
@@ -19,7 +19,7 @@ pub fn compare(plans: Comparison, worst_case: Bool = false) -> Text {
 
 fn rise(starting: Summary, best: Summary, worst_case: Bool) -> Text {
   worst_profits = (starting.worst_profit, best.worst_profit)
-  if worst_case and worst_profits is (some(before), some(after)) and after > before {
+  if worst_case and worst_profits is (some(before), some(after)) and is_a_rise(before, after) {
     return "Worst profit rises by {money(after - before)}"
   }
 

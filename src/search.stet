@@ -4,13 +4,12 @@ import parallel
 import random { Rng }
 import ./climb { assess, climb, without_one_tier }
 import ./evolve { evolve }
-import ./forecast { forecast }
 import ./goal { aims }
 import ./objective { Candidate, Measure, Objective }
 import ./plan { Plan }
 import ./rules { Sketch, sketch_of }
 import ./scenario { Scenario }
-import ./summary { summarize }
+import ./summary { is_a_rise, summarize }
 
 pub type Tries = Int where 1 <= it <= 1_000_000
 
@@ -39,18 +38,16 @@ pub fn best_plan(scenario: Scenario, tuning: Tuning) -> Plan {
 fn beats_own_plan(scenario: Scenario, measure: Measure, plan: Plan) -> Bool {
   proved require scenario.rules.allows(scenario.plan), scenario.rules.allows(plan)
 
-  if measure is :profit {
-    return forecast(scenario, plan).profit > forecast(scenario, scenario.plan).profit
-  }
-
   (found, own) = (summarize(scenario, plan), summarize(scenario, scenario.plan))
-  (after, before) = if measure is :worst_profit and found.worst_profit != own.worst_profit {
-    (found.worst_profit, own.worst_profit)
-  } else {
-    (found.expected_profit, own.expected_profit)
+  if measure is :profit { return is_a_rise(own.profit, found.profit) }
+
+  if measure is :worst_profit {
+    (some(before), some(after)) = (own.worst_profit, found.worst_profit) else return false
+    if is_a_rise(before, after) { return true }
+    if not (after >= before) { return false }
   }
 
-  (after, before) is (some(more), some(less)) and more > less
+  (own.expected_profit, found.expected_profit) is (some(less), some(more)) and is_a_rise(less, more)
 }
 
 // Whether a plan gains 1.00 or more on the scenario's own, by the measure that was chosen.

@@ -1,3 +1,4 @@
+import ./forecast { forecast }
 import ./plan { Hundredths, Percent, Tier }
 import ./rules { Rules }
 import ./samples { SellerSample, flat_rate, scenario_with, seller_from, textbook_seller }

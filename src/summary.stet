@@ -55,6 +55,10 @@ pub data CaseSummary {
 
 pub data Comparison { starting: Summary, best: Summary }
 
+// Whether one of a summary's figures is 1.00 or more above another. They're whole cents that a
+// float only comes close to, so the line is drawn between 99 cents and 100.
+pub fn is_a_rise(before: F64, after: F64) -> Bool { after - before > 0.995 }
+
 pub Summary is Json {
   omits_defaults = true
   skip margin
