@@ -36,6 +36,10 @@ pub type Aim = List<Goal>
 pub fn aims(objective: Objective, plan: Plan, limit: Size) -> List<Aim> {
   claim every aim in result { are_in(aim, objective) }
 
+  // Each aim costs a try, which judges plans in every case. So if more cases meant more aims, the
+  // search's time would grow with the square of their number.
+  claim result.size <= 2 * limit + 1
+
   teams = objective.forecasts(plan)
   var every_goal = List<Goal>(), missed = List<Goal>()
   for case_index in 0..objective.cases.size {
