@@ -4,12 +4,12 @@
 // run along one. Moving a single threshold or rate falls off it, but the differences between good
 // plans point along it.
 import random { Rng }
-import ./goal { Goal, are_in }
+import ./goal { Aim, are_in }
 import ./objective { Candidate, Objective }
 import ./plan { Plan }
 import ./rules { Sketch }
 
-// The plan's rank, or lower than any rank if it misses a goal.
+// The plan's rank, or lower than any rank if it misses the aim.
 type Score = (F64, F64)
 
 data Member { sketches: List<Sketch>, plan: Plan, score: Score }
@@ -21,17 +21,17 @@ const generations_per_tier = 150
 const max_tiers_with_generations = 3
 const crossover_chance = 0.9
 
-// A quarter of the population starts from as many of the `known` tiers as fit. A plan that meets
-// more of the goals is preferred to one that meets fewer, even at a loss.
+// A quarter of the population starts from as many of the `known` tiers as fit. A plan that comes
+// closer to the aim is preferred, even at a loss.
 pub fn evolve(
   objective: Objective,
   tier_count: Int,
   known: [Sketch],
-  goals: [Goal],
+  aim: Aim,
   edit rng: Rng,
 ) -> Candidate {
   require tier_count >= 1
-  proved require are_in(goals, objective)
+  proved require are_in(aim.goals, objective)
 
   // As the members draw together, many of their offspring round to a plan that's been scored.
   var population = List<Member>(), scores = Map<Plan, Score>()
@@ -39,9 +39,9 @@ pub fn evolve(
     invariant population.size == i and have_tiers(population, tier_count)
 
     var sketches = if i % 4 == 0 { copy known.first_items(tier_count) } else { List<Sketch>() }
-    while sketches.size < tier_count { sketches.push(random_sketch(objective, goals, edit rng)) }
+    while sketches.size < tier_count { sketches.push(random_sketch(objective, aim, edit rng)) }
 
-    population.push(member(objective, sketches, goals, edit scores))
+    population.push(member(objective, sketches, aim, edit scores))
   }
 
   for _ in 0..generations_per_tier * min(tier_count, max_tiers_with_generations) {
@@ -50,7 +50,7 @@ pub fn evolve(
     population.sort_by(each_member => (-each_member.score.0, -each_member.score.1))
     if has_converged(population) { break }
     for i in 0..population_size {
-      child = member(objective, offspring(objective, population, i, edit rng), goals, edit scores)
+      child = member(objective, offspring(objective, population, i, edit rng), aim, edit scores)
       if child.score >= population[i].score { population[i] = child }
     }
   }
@@ -67,23 +67,23 @@ spec fn have_tiers(population: [Member], count: Int) -> Bool {
 fn member(
   objective: Objective,
   sketches: [Sketch],
-  goals: [Goal],
+  aim: Aim,
   edit scores: Map<Plan, Score>,
 ) -> Member {
-  proved require are_in(goals, objective)
+  proved require are_in(aim.goals, objective)
 
   claim result.sketches.size == sketches.size
 
   plan = objective.fit(sketches)
-  score = scores.get_or_insert_by(plan, () => score_of(objective, plan, goals))
+  score = scores.get_or_insert_by(plan, () => score_of(objective, plan, aim))
   Member { sketches: sketches.sorted_by(sketch => sketch.threshold), plan, score }
 }
 
-fn score_of(objective: Objective, plan: Plan, goals: [Goal]) -> Score {
-  proved require are_in(goals, objective)
+fn score_of(objective: Objective, plan: Plan, aim: Aim) -> Score {
+  proved require are_in(aim.goals, objective)
 
   teams = objective.forecasts(plan)
-  misses = goals.count(goal => not goal.is_met(teams))
+  misses = aim.needed - aim.goals.count(goal => goal.is_met(teams))
   if misses > 0 { (F64.min_value(), -F64(misses)) } else { objective.weigh(teams, plan).rank() }
 }
 
@@ -100,10 +100,10 @@ fn is_close(best: F64, other: F64) -> Bool { (best - other).abs() <= 1e-5 * best
 // Types may sell very different amounts, so a threshold is drawn from the range of one of them.
 // Low rates are likelier, since most good ones are below the margin. Offspring can go higher.
 // Meeting a goal may take any rate, as when the lowest one that's allowed is far above the margin.
-fn random_sketch(objective: Objective, goals: [Goal], edit rng: Rng) -> Sketch {
+fn random_sketch(objective: Objective, aim: Aim, edit rng: Rng) -> Sketch {
   sales = objective.reaches[rng.below(objective.reaches.size)]
   max_rate = F64(objective.rules.max_rate)
-  top_rate = if goals.is_empty() { min(max_rate, 2.0 * F64(objective.margin)) } else { max_rate }
+  top_rate = if aim.needed == 0 { min(max_rate, 2.0 * F64(objective.margin)) } else { max_rate }
   Sketch {
     threshold: rng.float() * (sales.median + 2.0 * sales.deviation),
     rate: rng.float().powi(2) * top_rate,

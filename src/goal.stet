@@ -26,41 +26,63 @@ pub fn Goal.is_met(self, teams: [Forecast]) -> Bool {
   response.verdict is not :leaves and response.effort >= @least_effort
 }
 
-// The goals that one try has to meet together.
-pub type Aim = List<Goal>
+// One try has to meet `needed` of these goals.
+pub data Aim { goals: List<Goal> = [], needed: Size = 0 }
 
-// What to try next, given the best plan so far. First come up to `limit` of each case's missed
-// goals, one at a time. But a plan that keeps a type in one case may lose it in another, and the
-// worst profit only rises if every bad case is mended. So with several cases, each of those types
-// is also to be kept in all of them, and then every type is.
+fn any_of(take goals: List<Goal>) -> Aim { Aim { goals, needed: 1 } }
+
+fn all_of(take goals: List<Goal>) -> Aim { Aim { needed: goals.size, goals } }
+
+// What to try next, given the best plan so far. Up to `limit` aims are shared out among the types
+// that could add most, and each is to meet any of its share of one type's missed goals.
+//
+// But a plan that keeps a type in one case may lose it in another, and the worst profit only rises
+// if every bad case is mended. So with several cases, half as many of those types are also to be
+// kept in all of them, and then every type is.
 pub fn aims(objective: Objective, plan: Plan, limit: Size) -> List<Aim> {
-  claim every aim in result { are_in(aim, objective) }
+  claim every aim in result { are_in(aim.goals, objective) }
 
   // Each aim costs a try, which judges plans in every case. So if more cases meant more aims, the
   // search's time would grow with the square of their number.
   claim result.size <= 2 * limit + 1
 
-  teams = objective.forecasts(plan)
-  var every_goal = List<Goal>(), missed = List<Goal>()
+  var goals = List<Goal>()
   for case_index in 0..objective.cases.size {
-    invariant are_in(every_goal, objective) and are_in(missed, objective)
+    invariant are_in(goals, objective)
 
-    goals = goals_of(objective, case_index)
-    missed.extend(missed_goals(objective, goals, teams).first_items(limit))
-    every_goal.extend(goals.filter(goal => goal.is_worth_meeting(objective)))
+    goals.append(goals_of(objective, case_index))
   }
 
-  var found: List<Aim> = missed.map(goal => List.filled(1, goal))
-  if objective.cases.size == 1 or missed.is_empty() { return found }
+  missed = missed_goals(objective, goals, objective.forecasts(plan))
+  types = Set.of(missed.map(goal => goal.seller_index)).keys().first_items(limit)
+  if types.is_empty() { return [] }
 
-  for goal in missed {
-    invariant every aim in found { are_in(aim, objective) }
-
-    found.push_unique(every_goal.filter(other => other.seller_index == goal.seller_index))
+  var found = List<Aim>()
+  for seller_index in types {
+    for share in shared_out(of_type(missed, seller_index), limit / types.size) {
+      found.push(any_of(share))
+    }
   }
 
-  found.push_unique(every_goal)
+  if objective.cases.size == 1 { return found }
+
+  worth_meeting = goals.filter(goal => goal.is_worth_meeting(objective))
+  for seller_index in types.first_items(limit.ceil_div(2)) {
+    found.push_unique(all_of(of_type(worth_meeting, seller_index)))
+  }
+
+  found.push_unique(all_of(worth_meeting))
   found
+}
+
+fn of_type(goals: [Goal], seller_index: Size) -> List<Goal> {
+  goals.filter(goal => goal.seller_index == seller_index)
+}
+
+// Cuts the goals into runs of about the same size.
+fn shared_out(goals: [Goal], most_runs: Size) -> List<List<Goal>> {
+  runs = min(most_runs, goals.size)
+  List.filled_by(runs, i => copy goals[goals.size * i / runs..goals.size * (i + 1) / runs])
 }
 
 pub spec fn are_in(goals: [Goal], objective: Objective) -> Bool {

@@ -7,7 +7,7 @@ import ./scenario { Case }
 // For the whole margin of 25%, the textbook type would give full effort, which creates 210,000.
 fn goals_at(plan: Plan, take sellers: List<Seller>) -> List<Int> {
   aims(Objective(scenario_with(sellers)), plan, 4)
-    .flat_map(aim => aim.map(goal => goal.seller_index))
+    .flat_map(aim => aim.goals.map(goal => goal.seller_index))
 }
 
 test "a goal is missed by leaving, or by giving under half the effort that the margin buys" {
@@ -47,7 +47,23 @@ test "a type that a what-if loses is aimed at there, then in every case that it 
     what_ifs: offered.map(sellers => Case { name: "Poaching", chance: 10, sellers }),
   }
 
-  found = aims(Objective(scenario), flat_rate(10), 4)
-  expect found.map(aim => aim.map(goal => "{goal.case_index}:{goal.seller_index}").join(" "))
-    == ["1:1", "0:1 1:1", "0:0 0:1 1:0 1:1 2:0"]
+  expect aims(Objective(scenario), flat_rate(10), 4).map(aim_text)
+    == ["1 of 1:1", "2 of 0:1 1:1", "5 of 0:0 0:1 1:0 1:1 2:0"]
+}
+
+fn aim_text(aim: Aim) -> Text {
+  goals = aim.goals.map(goal => "{goal.case_index}:{goal.seller_index}").join(" ")
+  "{aim.needed} of {goals}"
+}
+
+test "a type's missed goals share its aims, and don't crowd out another type's" {
+  dear = Seller { ..textbook_seller(), outside_offer: 200_000 }
+  var scenario = scenario_with([dear, textbook_seller()])
+  for outside_offer in [0, 0, 0, 209_000] {
+    sellers: List<Seller> = [dear, Seller { ..textbook_seller(), outside_offer }]
+    scenario.what_ifs.push(Case { name: "What if", chance: 1, sellers })
+  }
+
+  expect aims(Objective(scenario), flat_rate(10), 4).map(aim_text).first_items(3)
+    == ["1 of 0:0 1:0", "1 of 2:0 3:0 4:0", "1 of 4:1"]
 }

@@ -4,7 +4,7 @@ import parallel
 import random { Rng }
 import ./climb { assess, climb, without_one_tier }
 import ./evolve { evolve }
-import ./goal { aims }
+import ./goal { Aim, aims }
 import ./objective { Candidate, Measure, Objective }
 import ./plan { Plan }
 import ./rules { Sketch, sketch_of }
@@ -107,7 +107,7 @@ fn simplify(objective: Objective, take start: Candidate) -> Candidate {
 
 // Half of the tries build on the best plan so far, and half start afresh. If the best of them gets
 // too little from some types, half as many again are shared out among those types' goals.
-// Several cases may have more goals than that, and then each gets a try.
+// With several cases there may be more aims than that, and then each gets a try.
 fn best_of_tries(
   objective: Objective,
   tier_count: Int,
@@ -121,15 +121,15 @@ fn best_of_tries(
   var found = parallel.filled_by(tries, index => {
     var stream = random.stream(seed, index)
     known = if index % 2 == 0 { sketch_of(so_far) } else { List<Sketch>() }
-    climb(objective, evolve(objective, tier_count, known, [], edit stream))
+    climb(objective, evolve(objective, tier_count, known, Aim {}, edit stream))
   })
 
   targets = aims(objective, best_of(found).plan, tries.ceil_div(2))
   if not targets.is_empty() {
     found.append(parallel.filled_by(max(tries.ceil_div(2), targets.size), index => {
       var stream = random.stream(seed, tries + index)
-      goals = targets[index % targets.size]
-      climb(objective, evolve(objective, tier_count, sketch_of(so_far), goals, edit stream))
+      aim = targets[index % targets.size]
+      climb(objective, evolve(objective, tier_count, sketch_of(so_far), aim, edit stream))
     }))
   }
 

@@ -302,6 +302,18 @@ test "a type that every case loses doesn't crowd out one that's worth keeping in
   expect measured(scenario, found, false) >= 1_250_000.0 + 9900.0
 }
 
+test "a type that's worth keeping in just one of many what-ifs is kept there" {
+  worst_case = each(false, true)
+  team = scenario_with([Seller { ..textbook_seller(), headcount: 100, outside_offer: 220_000 }])
+  var what_ifs: List<(Percent, Changes)> = List.filled(12, (5, Changes { offer: -1 }))
+  what_ifs[each(0, 7)] = (5, Changes { offer: -5 })
+  scenario = with_what_ifs(with_rules(team, Rules { max_tiers: 1 }), what_ifs)
+
+  // At an offer of 209,000, each person can earn the company 1,000.
+  found = search(scenario, Tuning { ..quick, worst_case }).plan
+  expect measured(scenario, found, false) >= 0.99 * 5000.0
+}
+
 test "a type that's only just profitable in several what-ifs is kept in all of them at once" {
   seller = Seller {
     ..textbook_seller(),
