@@ -19,7 +19,9 @@ const generations_per_tier = 150
 
 // Longer plans mostly build on shorter ones, and gain little from more.
 const max_tiers_with_generations = 3
+const max_generations = generations_per_tier * max_tiers_with_generations
 const crossover_chance = 0.9
+const least_patience = 30
 
 // A quarter of the population starts from as many of the `known` tiers as fit. A plan that comes
 // closer to the aim is preferred, even at a loss.
@@ -44,11 +46,14 @@ pub fn evolve(
     population.push(member(objective, sketches, aim, edit scores))
   }
 
+  var leaders = List<Score>()  // The best score of each generation.
   for _ in 0..generations_per_tier * min(tier_count, max_tiers_with_generations) {
     invariant population.size == population_size and have_tiers(population, tier_count)
 
     population.sort_by(each_member => (-each_member.score.0, -each_member.score.1))
-    if has_converged(population) { break }
+    leaders.push(population[0].score)
+    if is_settled(leaders, population[population_size / 2].score, objective.cases.size) { break }
+
     for i in 0..population_size {
       child = member(objective, offspring(objective, population, i, edit rng), aim, edit scores)
       if child.score >= population[i].score { population[i] = child }
@@ -87,15 +92,26 @@ fn score_of(objective: Objective, plan: Plan, aim: Aim) -> Score {
   if misses > 0 { (F64.min_value(), -F64(misses)) } else { objective.weigh(teams, plan).rank() }
 }
 
-// Whether the better half of a sorted population is within 0.001% of the best.
-fn has_converged(population: [Member]) -> Bool {
-  require population.size == population_size
+// Whether the better half of the population, down to `middle`, is within 0.001% of the best.
+//
+// Each case has cliffs of its own, so many cases make many peaks of nearly the same height, and the
+// members may never agree on one. So within 0.3% will do, once the best has stopped rising. The
+// more cases there are to judge, the fewer generations it's given to rise again.
+fn is_settled(leaders: [Score], middle: Score, case_count: Size) -> Bool {
+  require not leaders.is_empty(), case_count >= 1
 
-  (best, middle) = (population[0].score, population[population_size / 2].score)
-  is_close(best.0, middle.0) and is_close(best.1, middle.1)
+  best = leaders[leaders.size - 1]
+  if is_close(best, middle, 1e-5) { return true }
+
+  patience = max(max_generations / case_count, least_patience)
+  earlier = leaders.get(leaders.size - 1 - patience) else return false
+  is_close(best, earlier, 1e-5) and is_close(best, middle, 3e-3)
 }
 
-fn is_close(best: F64, other: F64) -> Bool { (best - other).abs() <= 1e-5 * best.abs() }
+fn is_close(best: Score, other: Score, share: F64) -> Bool {
+  (best.0 - other.0).abs() <= share * best.0.abs()
+    and (best.1 - other.1).abs() <= share * best.1.abs()
+}
 
 // Types may sell very different amounts, so a threshold is drawn from the range of one of them.
 // Low rates are likelier, since most good ones are below the margin. Offspring can go higher.
