@@ -12,7 +12,10 @@ import ./rules { Sketch }
 // The plan's rank, or lower than any rank if it misses the aim.
 type Score = (F64, F64)
 
-data Member { sketches: List<Sketch>, plan: Plan, score: Score }
+// A plan that misses the aim has no worst case.
+data Rating { score: Score, worst_index: Size? = none }
+
+data Member { sketches: List<Sketch>, plan: Plan, rating: Rating }
 
 const population_size = 40
 const generations_per_tier = 150
@@ -35,32 +38,36 @@ pub fn evolve(
   require tier_count >= 1
   proved require are_in(aim.goals, objective)
 
-  // As the members draw together, many of their offspring round to a plan that's been scored.
-  var population = List<Member>(), scores = Map<Plan, Score>()
+  // As the members draw together, many of their offspring round to a plan that's been rated.
+  var population = List<Member>(), ratings = Map<Plan, Rating>()
   for i in 0..population_size {
     invariant population.size == i and have_tiers(population, tier_count)
 
     var sketches = if i % 4 == 0 { copy known.first_items(tier_count) } else { List<Sketch>() }
     while sketches.size < tier_count { sketches.push(random_sketch(objective, aim, edit rng)) }
 
-    population.push(member(objective, sketches, aim, edit scores))
+    population.push(member(objective, sketches, aim, none, edit ratings))
   }
 
   var leaders = List<Score>()  // The best score of each generation.
   for _ in 0..generations_per_tier * min(tier_count, max_tiers_with_generations) {
     invariant population.size == population_size and have_tiers(population, tier_count)
 
-    population.sort_by(each_member => (-each_member.score.0, -each_member.score.1))
-    leaders.push(population[0].score)
-    if is_settled(leaders, population[population_size / 2].score, objective.cases.size) { break }
+    population.sort_by(each_member => (-each_member.rating.score.0, -each_member.rating.score.1))
+    leaders.push(population[0].rating.score)
+    if is_settled(leaders, population[population_size / 2].rating.score, objective.cases.size) {
+      break
+    }
 
     for i in 0..population_size {
-      child = member(objective, offspring(objective, population, i, edit rng), aim, edit scores)
-      if child.score >= population[i].score { population[i] = child }
+      parent = population[i].rating
+      sketches = offspring(objective, population, i, edit rng)
+      child = member(objective, sketches, aim, parent, edit ratings)
+      if child.rating.score >= parent.score { population[i] = child }
     }
   }
 
-  best = population.max_by(each_member => each_member.score) else panic("it has members")
+  best = population.max_by(each_member => each_member.rating.score) else panic("it has members")
   objective.judge(best.plan)
 }
 
@@ -73,23 +80,33 @@ fn member(
   objective: Objective,
   sketches: [Sketch],
   aim: Aim,
-  edit scores: Map<Plan, Score>,
+  parent: Rating?,
+  edit ratings: Map<Plan, Rating>,
 ) -> Member {
   proved require are_in(aim.goals, objective)
 
   claim result.sketches.size == sketches.size
 
   plan = objective.fit(sketches)
-  score = scores.get_or_insert_by(plan, () => score_of(objective, plan, aim))
-  Member { sketches: sketches.sorted_by(sketch => sketch.threshold), plan, score }
+  rating = ratings.get_or_insert_by(plan, () => rate(objective, plan, aim, parent))
+  Member { sketches: sketches.sorted_by(sketch => sketch.threshold), plan, rating }
 }
 
-fn score_of(objective: Objective, plan: Plan, aim: Aim) -> Score {
+fn rate(objective: Objective, plan: Plan, aim: Aim, parent: Rating?) -> Rating {
   proved require are_in(aim.goals, objective)
+
+  // Most offspring lose to their parent, and by the worst profit, its worst case usually shows it.
+  if parent is some(Rating { score, worst_index: some(index) })
+      and objective.falls_short(plan, index, score.0) {
+    return Rating { score: (F64.min_value(), F64.min_value()) }
+  }
 
   teams = objective.forecasts(plan)
   misses = aim.needed - aim.goals.count(goal => goal.is_met(teams))
-  if misses > 0 { (F64.min_value(), -F64(misses)) } else { objective.weigh(teams, plan).rank() }
+  if misses > 0 { return Rating { score: (F64.min_value(), -F64(misses)) } }
+
+  candidate = objective.weigh(teams, plan)
+  Rating { score: candidate.rank(), worst_index: candidate.worst_index }
 }
 
 // Whether the better half of the population, down to `middle`, is within 0.001% of the best.

@@ -65,8 +65,9 @@ pub fn Objective.new(scenario: Scenario, worst_case: Bool = false) -> Objective 
 
 pub data Candidate {
   plan: Plan,
-  profit: F64,       // If several cases count, this is the expected profit.
-  worst: F64 = 0.0,  // This is 0 for every plan, unless the measure is the worst profit.
+  profit: F64,            // If several cases count, this is the expected profit.
+  worst: F64 = 0.0,       // This is 0 for every plan, unless the measure is the worst profit.
+  worst_index: Size = 0,  // The case that earns the least.
 }
 
 // The better of two candidates has the higher rank.
@@ -93,7 +94,19 @@ pub fn Objective.judge(self, take plan: Plan) -> Candidate { @weigh(@forecasts(p
 pub fn Objective.forecasts(self, plan: Plan) -> List<Forecast> {
   claim @is_forecast_by(result)
 
-  @cases.map(case => forecast(case.scenario, relieved(plan, case.relief, @rules)))
+  @cases.map(case => case.forecast(plan, @rules))
+}
+
+fn Counted.forecast(self, plan: Plan, rules: Rules) -> Forecast {
+  claim result.responses.size == @scenario.sellers.size
+
+  forecast(@scenario, relieved(plan, @relief, rules))
+}
+
+// Whether one case is enough to show that the plan's `worst` is below `least`.
+pub fn Objective.falls_short(self, plan: Plan, case_index: Size, least: F64) -> Bool {
+  case = @cases.get(case_index) else return false
+  @measure is :worst_profit and case.forecast(plan, @rules).profit.round_to(2) < least
 }
 
 // Whether there's a response for each type of each case.
@@ -112,5 +125,5 @@ pub fn Objective.weigh(self, teams: [Forecast], take plan: Plan) -> Candidate {
   }))
 
   worst = if @measure is :worst_profit { overall.worst } else { 0.0 }
-  Candidate { plan, profit: overall.expected, worst }
+  Candidate { plan, profit: overall.expected, worst, worst_index: overall.worst_index }
 }

@@ -31,8 +31,15 @@ test "a plan is judged by the figures that its report shows" (
   summary = summarize(scenario, plan)
   expect summary.expected_profit == Objective(scenario).judge(plan).profit
 
-  cautious = Objective(scenario, worst_case: true).judge(plan)
+  objective = Objective(scenario, worst_case: true)
+  cautious = objective.judge(plan)
   expect summary.worst_profit == cautious.worst and summary.expected_profit == cautious.profit
+
+  // One case alone rules the plan out just where its worst profit would.
+  expect objective.falls_short(plan, cautious.worst_index, cautious.worst + 0.01)
+  for index in 0..3 {
+    expect not objective.falls_short(plan, index, cautious.worst)
+  }
 }
 
 // Against a plan whose worst profit is 1,000,000, and whose expected profit is 2,000,000.
