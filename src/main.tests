@@ -687,3 +687,42 @@ test "a plan that's already the best isn't replaced by one that earns the same" 
       == CommandResult { stdout: "{starting}\nNo better plan was found.\n" }
   })
 }
+
+// With no commission the worst profit is 230,000.00, which is the highest there is. With 25% above
+// 400,000 it's seven cents less, and far more is expected.
+const slump = `
+  {
+    "margin_percent": 30,
+    "rules": {
+      "max_tiers": 1, "max_rate_percent": 30, "threshold_step": 100000, "rate_step_percent": 5
+    },
+    "plan": {"base_pay": 40000, "tiers": []},
+    "types": [{
+      "name": "Rep", "headcount": 10, "sales_at_no_effort": 350000, "sales_at_full_effort": 650000,
+      "uncertainty_percent": 20, "full_effort_cost": 50000, "cost_steepness": 1,
+      "outside_offer": 30000
+    }],
+    "what_ifs": [{"name": "Slump", "chance_percent": 10, "change_percent": {"sales": -40}}]
+  }
+  `
+
+test "--worst-case doesn't give up expected profit for a few cents in the worst" with scenarios {
+  scenario = slump.replace("[]", `[{"threshold": 0, "rate_percent": 5}]`)
+  adopted = slump.replace("[]", `[{"threshold": 400000, "rate_percent": 25}]`)
+  with_tool(() => {
+    starting = run_command("evaluate -", input: scenario).stdout.replace("Plan,", "Starting plan,")
+    best = run_command("evaluate -", input: adopted).stdout.replace("Plan,", "Best plan found,")
+    expect best.ends_with("\nExpected profit: 852,455\nWorst profit: 230,000 (Slump)\n")
+    expect run_command("search - --worst-case", input: scenario)
+      == CommandResult { stdout: "{starting}\n\n{best}\nWorst profit rises by 105,000.\n" }
+  })
+}
+
+test "--worst-case doesn't give up a cent of the starting plan's worst profit" with scenarios {
+  with_tool(() => {
+    starting = run_command("evaluate -", input: slump).stdout.replace("Plan,", "Starting plan,")
+    expect starting.ends_with("\nExpected profit: 608,000\nWorst profit: 230,000 (Slump)\n")
+    expect run_command("search - --worst-case", input: slump)
+      == CommandResult { stdout: "{starting}\nNo better plan was found.\n" }
+  })
+}
