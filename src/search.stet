@@ -29,6 +29,12 @@ pub fn best_plan(scenario: Scenario, tuning: Tuning) -> Plan {
   claim never panics except ["deep recursion"]  // The search for an effort goes 50 calls deep.
   claim scenario.rules.allows(result) and result.base_pay == scenario.plan.base_pay
   claim result == scenario.plan or is_better(scenario, tuning.worst_case, result)
+  claim if tuning.worst_case and not scenario.what_ifs.is_empty() {
+    not is_below(
+      summarize(scenario, result).worst_profit,
+      summarize(scenario, scenario.plan).worst_profit,
+    )
+  }
 
   objective = Objective(scenario, tuning.worst_case)
   found = scenario.rules.fit(scenario.plan.base_pay, propose(objective, scenario.plan, tuning))
@@ -69,6 +75,10 @@ spec fn is_better(scenario: Scenario, worst_case: Bool, plan: Plan) -> Bool {
 // A summary's figures are in whole cents, so this is a gain of 100 cents or more.
 spec fn exceeds(figure: F64?, other: F64?) -> Bool {
   figure is some(more) and other is some(less) and more - less > 0.995
+}
+
+spec fn is_below(figure: F64?, other: F64?) -> Bool {
+  figure is some(less) and other is some(more) and less < more
 }
 
 spec fn is_at_least(figure: F64?, other: F64?) -> Bool {

@@ -267,6 +267,34 @@ test "on a small grid, the search finds the best plan of all by either measure" 
   expect measured(scenario, found, worst_case).is_near(best, 1e-4 * best.abs())
 }
 
+fn in_worst_case(scenario: Scenario, plan: Plan) -> Candidate {
+  Candidate { plan, profit: measured(scenario, plan, false), worst: measured(scenario, plan, true) }
+}
+
+test "on a small grid, --worst-case expects the most of any plan that ties for the highest worst" {
+  set_time_limit(120s)
+  var rng = random.new(each(0..12))
+  seller = Seller { ..random_seller(edit rng), outside_offer: 0 }
+  slump = Changes { sales: Hundredths(rng.between(-60, -30)) }
+  scenario = with_what_ifs(with_rules(scenario_with([seller]), coarse), [(10, slump)])
+
+  plans = every_plan().map(plan => in_worst_case(scenario, plan))
+  safest = plans.max_by(plan => plan.worst) else panic("there are plans")
+  tied = plans.filter(plan => safest.worst - plan.worst <= 1e-4 * safest.worst.abs())
+  richest = tied.max_by(plan => plan.profit) else panic("the safest is tied")
+
+  for own in [in_worst_case(scenario, flat_rate(20)), safest, richest] {
+    plan = search(Scenario { ..scenario, plan: own.plan }, Tuning { worst_case: true }).plan
+    found = in_worst_case(scenario, plan)
+    expect found.worst >= own.worst and tied.any(other => other.worst <= found.worst)
+    for other in tied.filter(other => other.worst >= own.worst) {
+      expect found.profit >= other.profit - 1e-4 * other.profit.abs()
+    }
+
+    if own == richest { expect found.profit == own.profit }
+  }
+}
+
 test "a type that's only just worth its offer in a what-if is kept there" {
   worst_case = each(false, true)
 
