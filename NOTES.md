@@ -14,7 +14,8 @@
 7. A what-if's figures are exactly what `evaluate` gives with its changed types and its lowered thresholds written in. So in every case, a type that leaves brings in nothing.
 8. The expected profit is never below the worst profit, nor above the best case's.
 9. Relief never raises a threshold, and changes nothing that's reported for the same plan in another case.
-10. A percentile of pay is the pay at that percentile of sales.
+10. `--worst-case` never returns a lower worst profit than my plan's, to the cent.
+11. A percentile of pay is the pay at that percentile of sales.
 
 ## Other rules that a user would notice
 - The best plan may drive a type away, if that raises profit. Leaving costs the company only that type's sales.
@@ -26,7 +27,7 @@
 - A percentile of sales is found to the nearest whole amount. If it falls in the gap between two types, it's where luck takes as many people up across it as down. So if just one of the two has certain sales, it's that one's, and if both do, it's the lower one's.
 - The starting plan has to follow all of the scenario's rules, for `evaluate` as well as `search`. One with too many tiers is refused, and not trimmed to fit.
 - An unknown field in a scenario is refused, so that a misspelling can't go unnoticed.
-- The search keeps a tier only if it adds more than 0.01% to profit, or with what-ifs to the expected profit. With `--worst-case` it has to add that much to the worst profit, or to the expected profit without lowering the worst. The search stops adding tiers once two in a row don't. If it can't beat the starting plan, that's returned as it was written.
+- The search keeps a tier only if it adds more than 0.01% to profit, or with what-ifs to the expected profit. With `--worst-case` it has to add that much to the worst profit, or to the expected profit while the worst stays tied, or be needed to keep it tied. The search stops adding tiers once two in a row don't. If it can't beat the starting plan, that's returned as it was written.
 - If every plan that keeps someone loses money, the best plan may be one that everyone quits, with a profit of 0.
 - Tables round money to whole amounts, and "Over offer" rounds down, so it's negative only for a type that leaves. JSON has means in cents, and percentiles of pay to four places.
 - A what-if's name and its types' names are matched exactly, so "as described" is allowed. None of its fields may be `null`.

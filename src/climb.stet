@@ -23,7 +23,7 @@ pub fn climb(objective: Objective, take start: Candidate) -> Candidate {
   loop {
     // There are only so many floats. Adding 0.0 gives -0.0 the same bits as 0.0.
     decreases (
-      u64.max_value() - (current.worst + 0.0).ordered_bits(),
+      u64.max_value() - (current.standing() + 0.0).ordered_bits(),
       u64.max_value() - current.profit.ordered_bits(),
     )
 

@@ -9,11 +9,13 @@ import ./objective { Candidate, Objective }
 import ./plan { Plan }
 import ./rules { Sketch }
 
-// The plan's rank, or lower than any rank if it misses the aim.
+// A plan's figures as a candidate. If it misses the aim, they're lower than any, in no worst case.
+data Rating { worst: F64 = F64.min_value(), profit: F64, worst_index: Size? = none }
+
 type Score = (F64, F64)
 
-// A plan that misses the aim has no worst case.
-data Rating { score: Score, worst_index: Size? = none }
+// The better of two plans has the higher score, given the worst profit that's enough.
+fn Rating.score(self, enough: F64) -> Score { (min(@worst, enough), @profit) }
 
 data Member { sketches: List<Sketch>, plan: Plan, rating: Rating }
 
@@ -49,26 +51,49 @@ pub fn evolve(
     population.push(member(objective, sketches, aim, none, edit ratings))
   }
 
+  enough = enough_at(objective, 1.0)
+  generations = generations_per_tier * min(tier_count, max_tiers_with_generations)
   var leaders = List<Score>()  // The best score of each generation.
-  for _ in 0..generations_per_tier * min(tier_count, max_tiers_with_generations) {
+  for generation in 0..generations {
     invariant population.size == population_size and have_tiers(population, tier_count)
 
-    population.sort_by(each_member => (-each_member.rating.score.0, -each_member.rating.score.1))
-    leaders.push(population[0].rating.score)
-    if is_settled(leaders, population[population_size / 2].rating.score, objective.cases.size) {
-      break
-    }
+    scores = population.map(each_member => each_member.rating.score(enough)).sorted_by(best_first)
+    leaders.push(scores[0])
+    if is_settled(leaders, scores[population_size / 2], objective.cases.size) { break }
 
+    for_now = enough_at(objective, F64(generation) / F64(generations))
+    population.sort_by(each_member => best_first(each_member.rating.score(for_now)))
     for i in 0..population_size {
-      parent = population[i].rating
+      parent = Rating { ..population[i].rating, worst: min(population[i].rating.worst, for_now) }
       sketches = offspring(objective, population, i, edit rng)
       child = member(objective, sketches, aim, parent, edit ratings)
-      if child.rating.score >= parent.score { population[i] = child }
+      if child.rating.score(for_now) >= parent.score(for_now) { population[i] = child }
     }
   }
 
-  best = population.max_by(each_member => each_member.rating.score) else panic("it has members")
-  objective.judge(best.plan)
+  objective.judge(best_rated(population, ratings, enough))
+}
+
+// The worst profit that's enough, at some point from the start of a try (0) to its end (1).
+//
+// The plans that are tied lie on a ridge that's too thin to travel along. So a try starts with 20%
+// of slack, which shrinks by the same share each generation, and is gone two thirds of the way in.
+fn enough_at(objective: Objective, progress: F64) -> F64 {
+  least = objective.tied_from else return F64.infinity()
+  if progress < 2.0 / 3.0 { least - 0.2 * least.abs() * 1e-7.pow(progress) } else { least }
+}
+
+fn best_first(score: Score) -> Score { (-score.0, -score.1) }
+
+// The best member's plan, unless slack let it displace a better one.
+fn best_rated(population: [Member], ratings: Map<Plan, Rating>, enough: F64) -> Plan {
+  require not population.is_empty()
+
+  leader =
+    population.max_by(each_member => each_member.rating.score(enough)) else panic("it has members")
+  rated = ratings.entry_list()
+  best = rated.max_by(entry => entry.value.score(enough)) else return leader.plan
+  if best.value.score(enough) > leader.rating.score(enough) { best.key } else { leader.plan }
 }
 
 spec fn have_tiers(population: [Member], count: Int) -> Bool {
@@ -96,17 +121,17 @@ fn rate(objective: Objective, plan: Plan, aim: Aim, parent: Rating?) -> Rating {
   proved require are_in(aim.goals, objective)
 
   // Most offspring lose to their parent, and by the worst profit, its worst case usually shows it.
-  if parent is some(Rating { score, worst_index: some(index) })
-      and objective.falls_short(plan, index, score.0) {
-    return Rating { score: (F64.min_value(), F64.min_value()) }
+  if parent is some(Rating { worst, worst_index: some(index), .. })
+      and objective.falls_short(plan, index, worst) {
+    return Rating { profit: F64.min_value() }
   }
 
   teams = objective.forecasts(plan)
   misses = aim.needed - aim.goals.count(goal => goal.is_met(teams))
-  if misses > 0 { return Rating { score: (F64.min_value(), -F64(misses)) } }
+  if misses > 0 { return Rating { profit: -F64(misses) } }
 
   candidate = objective.weigh(teams, plan)
-  Rating { score: candidate.rank(), worst_index: candidate.worst_index }
+  Rating { worst: candidate.worst, profit: candidate.profit, worst_index: candidate.worst_index }
 }
 
 // Whether the better half of the population, down to `middle`, is within 0.001% of the best.

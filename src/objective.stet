@@ -18,7 +18,8 @@ pub data Objective {
   rules: Rules,
   base_pay: Amount,
   cases: List<Counted>,
-  reaches: List<Sales>,  // Where thresholds can matter, for each type of every case.
+  reaches: List<Sales>,    // Where thresholds can matter, for each type of every case.
+  tied_from: F64? = none,  // Any worst profit from here up is as good as another.
 } where not cases.is_empty() and not reaches.is_empty()
 
 // Each type's sales at full effort, on the scale of the plan's own thresholds. With 50% relief a
@@ -68,16 +69,22 @@ pub data Candidate {
   profit: F64,            // If several cases count, this is the expected profit.
   worst: F64 = 0.0,       // This is 0 for every plan, unless the measure is the worst profit.
   worst_index: Size = 0,  // The case that earns the least.
+  is_tied: Bool = false,
+}
+
+// What the worst profit counts for. A tie is above any worst profit that falls short of one.
+pub fn Candidate.standing(self) -> F64 {
+  if @is_tied { F64.max_value() } else { @worst }
 }
 
 // The better of two candidates has the higher rank.
-pub fn Candidate.rank(self) -> (F64, F64) { (@worst, @profit) }
+pub fn Candidate.rank(self) -> (F64, F64) { (@standing(), @profit) }
 
-// Whether this adds more than a cent and a `share` to the other's worst profit, or to its profit
-// without lowering the worst.
+// Whether this adds more than a cent and a `share` to the other's standing, or to its profit
+// without lowering its standing.
 pub fn Candidate.gains_on(self, other: Candidate, share: F64) -> Bool {
-  is_a_gain(other.worst, @worst, share)
-    or (@worst >= other.worst and is_a_gain(other.profit, @profit, share))
+  is_a_gain(other.standing(), @standing(), share)
+    or (@standing() >= other.standing() and is_a_gain(other.profit, @profit, share))
 }
 
 fn is_a_gain(before: F64, after: F64, share: F64) -> Bool {
@@ -85,6 +92,12 @@ fn is_a_gain(before: F64, after: F64, share: F64) -> Bool {
 
   // The first test follows from the second, but makes the claim much quicker to prove.
   after > before and after > before + max(0.01, share * before.abs())
+}
+
+// The lowest worst profit that's tied with the highest: 0.01% less, in whole cents.
+pub fn lowest_tied(highest: F64) -> F64 {
+  cents = (highest * 100.0).round()
+  (cents - (cents.abs() / 10_000.0).floor()) / 100.0
 }
 
 pub fn Objective.fit(self, sketches: [Sketch]) -> Plan { @rules.fit(@base_pay, sketches) }
@@ -125,5 +138,6 @@ pub fn Objective.weigh(self, teams: [Forecast], take plan: Plan) -> Candidate {
   }))
 
   worst = if @measure is :worst_profit { overall.worst } else { 0.0 }
-  Candidate { plan, profit: overall.expected, worst, worst_index: overall.worst_index }
+  is_tied = @tied_from is some(least) and worst >= least
+  Candidate { plan, profit: overall.expected, worst, worst_index: overall.worst_index, is_tied }
 }

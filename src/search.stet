@@ -5,7 +5,7 @@ import random { Rng }
 import ./climb { assess, climb, without_one_tier }
 import ./evolve { evolve }
 import ./goal { Aim, aims }
-import ./objective { Candidate, Measure, Objective }
+import ./objective { Candidate, Measure, Objective, lowest_tied }
 import ./plan { Plan }
 import ./rules { Sketch, sketch_of }
 import ./scenario { Scenario }
@@ -85,18 +85,71 @@ spec fn is_at_least(figure: F64?, other: F64?) -> Bool {
   figure is some(more) and other is some(less) and more >= less
 }
 
-// Allows one more tier at a time, until two in a row add nothing worthwhile.
+// What the tries of one search share.
+data Search {
+  tries: Tries,
+  rng: Rng,
+  safest: Candidate,  // The plan with the highest worst profit so far.
+}
+
+fn Search.remember(edit self, found: Candidate) {
+  if found.worst > @safest.worst { @safest = found }
+}
+
 fn propose(objective: Objective, start: Plan, tuning: Tuning) -> List<Sketch> {
-  var rng = random.new(tuning.seed), best = assess(objective, []), misses = 0
-  for fewer in 0..objective.rules.max_tiers {
-    found = best_of_tries(objective, fewer + 1, best.plan, tuning.tries, edit rng)
-    misses = if is_worthwhile(found, best) { 0 } else { misses + 1 }
-    if misses == 0 { best = found }
+  safest = objective.judge(start)
+  var search = Search { tries: tuning.tries, rng: random.new(tuning.seed), safest }
+  fresh = search.add_tiers(objective, assess(objective, []))
+  best = best_of([fresh, search.improve(objective, start)])
+  if objective.measure is not :worst_profit { return sketch_of(best.plan) }
+  sketch_of(search.break_tie(objective, start, best.plan))
+}
+
+// Searches again among the plans that are tied with the safest. That may turn up a worst profit so
+// much higher that the tie has to be broken anew.
+fn Search.break_tie(edit self, objective: Objective, own: Plan, take so_far: Plan) -> Plan {
+  var plan = so_far
+  loop {
+    decreases u64.max_value() - (@safest.worst + 0.0).ordered_bits()
+
+    highest = @safest.worst
+    best = @best_tied(objective, own, plan)
+    plan = best.plan
+    if not (@safest.worst > highest and best.worst < lowest_tied(@safest.worst)) { return plan }
+  }
+}
+
+// Looks for the highest expected profit, with a worst that's tied and no lower than `own` has.
+fn Search.best_tied(edit self, objective: Objective, own: Plan, so_far: Plan) -> Candidate {
+  least = max(lowest_tied(@safest.worst), objective.judge(own).worst)
+  tied = Objective { ..objective, tied_from: least }
+  starts: List<Plan> = [so_far, @safest.plan, own]
+  start = best_of(starts.map(plan => @improve(tied, plan)))
+  best_of([@add_tiers(tied, start), tied.judge(own)])
+}
+
+fn Search.improve(edit self, objective: Objective, plan: Plan) -> Candidate {
+  top = climb(objective, assess(objective, sketch_of(plan)))
+  @remember(top)
+  simplify(objective, top)
+}
+
+// Tries as many tiers as `start` has, and then allows one more at a time, until two in a row add
+// nothing worthwhile.
+fn Search.add_tiers(edit self, objective: Objective, take start: Candidate) -> Candidate {
+  var best = start, misses = 0
+  for fewer in max(best.plan.tiers.size - 1, 0)..objective.rules.max_tiers {
+    found = @best_of_tries(objective, fewer + 1, best.plan)
+    if is_worthwhile(found, best) {
+      (best, misses) = (found, 0)
+    } else if fewer >= best.plan.tiers.size {
+      misses += 1
+    }
+
     if misses == 2 { break }
   }
 
-  improved = simplify(objective, climb(objective, assess(objective, sketch_of(start))))
-  sketch_of(if improved.rank() > best.rank() { improved.plan } else { best.plan })
+  best
 }
 
 // Under uncertain sales another tier nearly always gains something, but a plan that's harder to
@@ -118,16 +171,15 @@ fn simplify(objective: Objective, take start: Candidate) -> Candidate {
 // Half of the tries build on the best plan so far, and half start afresh. If the best of them gets
 // too little from some types, half as many again are shared out among those types' goals.
 // With several cases there may be more aims than that, and then each gets a try.
-fn best_of_tries(
+fn Search.best_of_tries(
+  edit self,
   objective: Objective,
   tier_count: Int,
   so_far: Plan,
-  tries: Tries,
-  edit rng: Rng,
 ) -> Candidate {
   require tier_count >= 1
 
-  seed = rng.next()
+  (seed, tries) = (@rng.next(), @tries)
   var found = parallel.filled_by(tries, index => {
     var stream = random.stream(seed, index)
     known = if index % 2 == 0 { sketch_of(so_far) } else { List<Sketch>() }
@@ -142,6 +194,8 @@ fn best_of_tries(
       climb(objective, evolve(objective, tier_count, sketch_of(so_far), aim, edit stream))
     }))
   }
+
+  for candidate in found { @remember(candidate) }
 
   simplify(objective, best_of(found))
 }
