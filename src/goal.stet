@@ -57,17 +57,22 @@ pub fn aims(objective: Objective, plan: Plan, limit: Size) -> List<Aim> {
   types = Set.of(missed.map(goal => goal.seller_index)).keys().first_items(limit)
   if types.is_empty() { return [] }
 
+  for_each_type = limit / types.size
   var found = List<Aim>()
-  for seller_index in types {
-    for share in shared_out(of_type(missed, seller_index), limit / types.size) {
-      found.push(any_of(share))
-    }
+  for i, seller_index in types {
+    invariant found.size <= i * for_each_type
+    invariant every aim in found { are_in(aim.goals, objective) }
+
+    found.append(shared_out(of_type(missed, seller_index), for_each_type))
   }
 
   if objective.cases.size == 1 { return found }
 
   worth_meeting = goals.filter(goal => goal.is_worth_meeting(objective))
-  for seller_index in types.first_items(limit.ceil_div(2)) {
+  for i, seller_index in types.first_items(limit.ceil_div(2)) {
+    invariant found.size <= limit + i
+    invariant every aim in found { are_in(aim.goals, objective) }
+
     found.push_unique(all_of(of_type(worth_meeting, seller_index)))
   }
 
@@ -79,10 +84,29 @@ fn of_type(goals: [Goal], seller_index: Size) -> List<Goal> {
   goals.filter(goal => goal.seller_index == seller_index)
 }
 
-// Cuts the goals into runs of about the same size.
-fn shared_out(goals: [Goal], most_runs: Size) -> List<List<Goal>> {
-  runs = min(most_runs, goals.size)
-  List.filled_by(runs, i => copy goals[goals.size * i / runs..goals.size * (i + 1) / runs])
+// Cuts the goals into runs of about the same size, and aims at any one goal of each run.
+fn shared_out(goals: [Goal], limit: Size) -> List<Aim> {
+  claim result.size <= limit
+  claim every aim in result { are_among(aim.goals, goals) }
+
+  runs = min(limit, goals.size)
+  var found = List<Aim>(), start = 0
+  for i in 0..runs {
+    invariant found.size == i and 0 <= start <= goals.size
+    invariant every aim in found { are_among(aim.goals, goals) }
+
+    end = start + (goals.size - start) / (runs - i)
+    found.push(any_of(copy goals[start..end]))
+    start = end
+  }
+
+  found
+}
+
+spec fn are_among(part: [Goal], goals: [Goal]) -> Bool {
+  every goal in part {
+    any other in goals { identical(goal, other) }
+  }
 }
 
 pub spec fn are_in(goals: [Goal], objective: Objective) -> Bool {

@@ -29,16 +29,17 @@ pub fn best_plan(scenario: Scenario, tuning: Tuning) -> Plan {
   claim never panics except ["deep recursion"]  // The search for an effort goes 50 calls deep.
   claim scenario.rules.allows(result) and result.base_pay == scenario.plan.base_pay
   claim result == scenario.plan or is_better(scenario, tuning.worst_case, result)
-  claim if tuning.worst_case and not scenario.what_ifs.is_empty() {
-    not is_below(
-      summarize(scenario, result).worst_profit,
-      summarize(scenario, scenario.plan).worst_profit,
-    )
-  }
 
   objective = Objective(scenario, tuning.worst_case)
   found = scenario.rules.fit(scenario.plan.base_pay, propose(objective, scenario.plan, tuning))
   if beats_own_plan(scenario, objective.measure, found) { found } else { scenario.plan }
+}
+
+pub proof fn worst_case_never_lowers_the_worst(scenario: Scenario, tuning: Tuning) {
+  require scenario.rules.allows(scenario.plan), tuning.worst_case, not scenario.what_ifs.is_empty()
+
+  spec found = summarize(scenario, best_plan(scenario, tuning))
+  claim not is_below(found.worst_profit, summarize(scenario, scenario.plan).worst_profit)
 }
 
 fn beats_own_plan(scenario: Scenario, measure: Measure, plan: Plan) -> Bool {
@@ -49,8 +50,8 @@ fn beats_own_plan(scenario: Scenario, measure: Measure, plan: Plan) -> Bool {
 
   if measure is :worst_profit {
     (some(before), some(after)) = (own.worst_profit, found.worst_profit) else return false
-    if is_a_rise(before, after) { return true }
     if not (after >= before) { return false }
+    if is_a_rise(before, after) { return true }
   }
 
   (own.expected_profit, found.expected_profit) is (some(less), some(more)) and is_a_rise(less, more)
@@ -63,8 +64,8 @@ spec fn is_better(scenario: Scenario, worst_case: Bool, plan: Plan) -> Bool {
   (found, own) = (summarize(scenario, plan), summarize(scenario, scenario.plan))
   expects_more = exceeds(found.expected_profit, own.expected_profit)
   if worst_case and not scenario.what_ifs.is_empty() {
-    exceeds(found.worst_profit, own.worst_profit)
-      or (expects_more and is_at_least(found.worst_profit, own.worst_profit))
+    is_at_least(found.worst_profit, own.worst_profit)
+      and (exceeds(found.worst_profit, own.worst_profit) or expects_more)
   } else if scenario.what_ifs.any(case => case.chance > 0) {
     expects_more
   } else {
