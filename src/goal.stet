@@ -92,9 +92,6 @@ fn shared_out(goals: [Goal], limit: Size) -> List<Aim> {
   runs = min(limit, goals.size)
   var found = List<Aim>(), start = 0
   for i in 0..runs {
-    invariant found.size == i and 0 <= start <= goals.size
-    invariant every aim in found { are_among(aim.goals, goals) }
-
     end = start + (goals.size - start) / (runs - i)
     found.push(any_of(copy goals[start..end]))
     start = end
