@@ -27,6 +27,7 @@ const max_tiers_with_generations = 3
 const max_generations = generations_per_tier * max_tiers_with_generations
 const crossover_chance = 0.9
 const least_patience = 30
+const few_cases = 4
 
 // A quarter of the population starts from as many of the `known` tiers as fit. A plan that comes
 // closer to the aim is preferred, even at a loss.
@@ -140,10 +141,11 @@ fn rate(objective: Objective, plan: Plan, aim: Aim, parent: Rating?) -> Rating {
 // members may never agree on one. So within 0.3% will do, once the best has stopped rising. The
 // more cases there are to judge, the fewer generations it's given to rise again.
 fn is_settled(leaders: [Score], middle: Score, case_count: Size) -> Bool {
-  require not leaders.is_empty(), case_count >= 1
+  require not leaders.is_empty()
 
   best = leaders[leaders.size - 1]
   if is_close(best, middle, 1e-5) { return true }
+  if case_count <= few_cases { return false }
 
   patience = max(max_generations / case_count, least_patience)
   earlier = leaders.get(leaders.size - 1 - patience) else return false

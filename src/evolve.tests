@@ -7,9 +7,9 @@ fn stops(case_count: Size, generations: Size, middle: F64) -> Bool {
 
 test stops {
   1, 0, 999_991.0     => true
-  1, 448, 999_989.0   => false
-  3, 149, 997_001.0   => false
-  3, 150, 997_001.0   => true
+  4, 448, 999_989.0   => false
+  5, 89, 997_001.0    => false
+  5, 90, 997_001.0    => true
   21, 29, 997_001.0   => false
   21, 30, 997_001.0   => true
   21, 400, 996_999.0  => false
