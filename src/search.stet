@@ -141,11 +141,9 @@ fn Search.add_tiers(edit self, objective: Objective, take start: Candidate) -> C
   var best = start, misses = 0
   for fewer in max(best.plan.tiers.size - 1, 0)..objective.rules.max_tiers {
     found = @best_of_tries(objective, fewer + 1, best.plan)
-    if is_worthwhile(found, best) {
-      (best, misses) = (found, 0)
-    } else if fewer >= best.plan.tiers.size {
-      misses += 1
-    }
+    allows_more = fewer >= best.plan.tiers.size
+    is_a_gain = if allows_more { is_worthwhile(found, best) } else { found.rank() > best.rank() }
+    if is_a_gain { (best, misses) = (found, 0) } else if allows_more { misses += 1 }
 
     if misses == 2 { break }
   }

@@ -52,6 +52,16 @@ test "tiers that earn nothing are dropped, and one that does is kept" {
   expect simplify(objective, assess(objective, sketches)).plan == flat_rate(10)
 }
 
+test "a plan with no more tiers needn't gain 0.01% on the one that the tries start from" {
+  objective = Objective(with_rules(scenario_with([textbook_seller()]), Rules { max_tiers: 1 }))
+  start = assess(objective, [Sketch { threshold: 599_850.0, rate: 10.0 }])
+  expect start.profit.is_near(179_985.0, 0.01)
+
+  // No plan earns more than 180,000.
+  var state = Search { tries: 2, rng: random.new(1), safest: start }
+  expect state.add_tiers(objective, start).profit > 179_990.0
+}
+
 test "a seed always finds the same plan" {
   var rng = random.new(5)
   team = scenario_with([random_seller(edit rng), random_seller(edit rng)])
