@@ -1,8 +1,7 @@
 # Notes
 
 ## Open questions about the spec
-1. What should be announced when relief rounds two thresholds to the same amount, as 100% always does? Both can't be listed, since thresholds are strictly increasing and `evaluate` would refuse them. For now just the highest of those tiers is kept. No sales fall in the others, so leaving them out changes nobody's pay.
-2. Should relief lower a cap, or a threshold where the rate falls? For now it does, since it lowers each threshold. So relief can pay less for the same sales, and 100% relief on a plan with a cap pays no commission at all.
+None.
 
 ## Rules that must always hold
 1. Selling more never lowers anyone's pay.
@@ -34,4 +33,5 @@
 - A what-if with relief above 0 has its "Tiers in" line, and its `plan` in JSON, even if every threshold rounds back to where it was. Tiers that relief leaves side by side at the same rate are still listed apart.
 - A percentage may be written in quotes or with extra zeros, so `"15"` and `15.000` are both read as 15.
 - The expected and worst profits are worked out from each case's profit rounded to cents, and plans are compared on them to the cent. But if no what-if has a chance, plain `search` finds the same plan as it does without them.
+- With `--worst-case`, if the tied plan that expects the most doesn't gain 1.00 on mine, mine is returned, even if it falls just short of the tie itself.
 - With what-ifs, a search that finds a better plan ends with "Worst profit rises by N." if `--worst-case` raised that by 1.00 or more, and otherwise with "Expected profit rises by N."

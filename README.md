@@ -8,7 +8,7 @@ Tests a commission plan before you announce it. You describe made-up types of sa
     out/commission search examples/team.json
     out/commission search examples/team.json --json --seed 2 --tries 16
 
-`evaluate` reports on the scenario's plan. `search` reports on that plan and on the best one that it finds:
+`evaluate` reports on the scenario's plan. `search` reports on that plan and on the best one that it finds, if that earns at least 1.00 more:
 
     Best plan found, with base pay of 40,000
 
@@ -41,6 +41,8 @@ If a plan's last tier pays more than the margin, the company loses money on ever
 
 ## The scenario
 [examples/team.json](examples/team.json) is a whole one. Amounts are whole numbers from 0 to 10¹², all for the same period. Percentages run from 0 to 100, with up to two decimal places. A field with no default is required.
+
+Write amounts out in full, and not in thousands or millions. Whether a type stays is decided to the cent, and percentiles of sales to the nearest whole amount. So a plan that keeps a type when it's written in thousands may lose that type in real money.
 
 | Field | Meaning | Default |
 |-|-|-|
@@ -97,7 +99,7 @@ Each plan's report then ends with its cases, and `out/commission search examples
 
 The expected profit is weighted by chance. The worst counts every case, even at chance 0, and names the first of any that tie to the cent. In JSON each plan's report gains `what_ifs`, `expected_profit` and `worst_profit`.
 
-`search --worst-case` looks for the highest worst profit, and among plans that tie on that to the cent, the highest expected profit. Here it finds a worst profit of 3,048,779, with 3,174,331 expected. Either search may give you a plan that earns less as described than your own.
+`search --worst-case` looks for the highest worst profit. Plans count as tied if their worst falls short of the highest that it finds by at most 0.01% of that one's size. Among those, yours included, it looks for the highest expected profit, but it never returns a lower worst profit than yours. Here it finds a worst profit of 3,049,572, with 3,175,014 expected. Either search may give you a plan that earns less as described than your own.
 
 | A what-if's field | Meaning | Default |
 |-|-|-|
@@ -135,11 +137,11 @@ If several thresholds land on the same amount, just the highest of those tiers i
 ## How it works
 An effort's worth is the sure pay that the person would like as much as their uncertain pay, `-T ln E[exp(-pay / T)]` for a risk tolerance T, less the effort's cost. Each type picks the effort that's worth most, and leaves if even that is worth less than its offer. Profit is the margin on the mean sales of those who stay, less their mean pay.
 
-The search adds one tier at a time, using differential evolution and then small moves. If its best plan so far loses a type that could be profitable, or gets little effort from it, it makes half as many tries again among just the plans that keep that type working. With what-ifs it makes at least one such try for each case in which that happens, and also tries keeping the type, and then the whole team, working in every case where that could pay.
+The search adds one tier at a time, using differential evolution and then small moves. If its best plan so far loses a type that could be profitable, or gets little effort from it, it makes half as many tries again among just the plans that keep that type working. With what-ifs those tries are shared among the cases in which that happens. It also tries keeping the types that could add most, and then the whole team, working in every case where that could pay. `--worst-case` searches twice: for the highest worst profit, and then among the plans that tie with it.
 
-**It can miss the best plan.** Of 48 runs on 16 random teams, all but one came within 0.1% of the best profit that any run found, and that one fell 5.9% short. It's less reliable when a type is only just worth its pay, or the steps are coarse. Of 618 runs on such teams, 14 fell more than 1% short, 7 of those more than 10%, and one found no profit at all. Of 600 runs on teams with a type that's only just worth its pay in a what-if, all found some of the gain, but 36 fell more than 3% short of it, and 17 of those more than 10%. Try other seeds, or more tries, before you settle.
+**It can miss the best plan.** Of 48 runs on 16 random teams, all but one came within 0.1% of the best profit that any run found, and that one fell 5.9% short. It's less reliable when a type is only just worth its pay, or the steps are coarse. Of 618 runs on such teams, 14 fell more than 1% short, 7 of those more than 10%, and one found no profit at all. Of 600 runs on teams with a type that's only just worth its pay in a what-if, all found some of the gain, but 36 fell more than 3% short of it, and 17 of those more than 10%. (That was with a try for each case. On 60 such teams with 6 to 12 what-ifs, sharing the tries did about as well.) With `--worst-case` the tied plans can be few and scattered. On 60 teams with one deep slump, 19 runs expected over 2% less than a tied plan that another run found, and 4 of those over 10% less. Try other seeds, or more tries, before you settle.
 
-On four cores the example takes about 5 seconds, or 30 with six tiers allowed, or two or three minutes with no practical limit on tiers. Each what-if that counts adds as much again, or a little more: the second example takes about 20 seconds by either measure, and ten what-ifs take 75. Relief adds next to nothing to the time that each plan takes to judge.
+On four cores the example takes about 3 seconds, or 30 with six tiers allowed, or three minutes with no practical limit on tiers. Each what-if that counts adds about as much again, though the first few can add more. The second example takes about 17 seconds. The first takes about 35 with ten what-ifs that cut sales, 75 with twenty, and two minutes with forty. `--worst-case` takes about as long with a few what-ifs, and half as long with many. Relief adds next to nothing to the time that each plan takes to judge.
 
 ## What's proved, and what's only tested
 The proofs cover the rules of pay, and how a report's figures fit together. They don't show that a figure is right: finding a type's best effort, averaging over luck, reading the scenario and the options, and laying out the tables and the JSON are only tested.
@@ -154,7 +156,8 @@ Proved:
 - **Relief never raises a threshold.** It lowers each by its percentage, to the nearest step, halves up, and keeps the rates and the base pay. It leaves out a tier only if the next lands on the same threshold. That leaving it out changes nobody's pay is only tested.
 - **A what-if's figures are exactly those of the same plan with its changed types and lowered thresholds written in.** It changes nothing in the figures as described, or in another what-if's.
 - **The worst profit is the least of any case's.** The expected profit lies between that and the best case's, which is checked on every call. That it's the mean weighted by chance, and the name beside the worst profit, are only tested.
-- **The search returns your own plan unless it has a better one,** which is checked at the end of every search. Better means more profit, or more expected profit if a what-if has a chance. With `--worst-case` and what-ifs, it means a higher worst profit, or the same worst and a higher expected profit. It isn't proved to find a better plan when there is one, and `--worst-case` is known to miss much higher expected profits at the same worst profit. See [REVIEWS.md](REVIEWS.md).
+- **The search returns your own plan unless it gains at least 1.00,** which is checked at the end of every search. The gain is in profit, or in expected profit if a what-if has a chance. With `--worst-case` and what-ifs, it's in the worst profit, or else in the expected profit with the worst no lower. It isn't proved to find a better plan when there is one.
+- **`--worst-case` never returns a lower worst profit than your own plan's,** by that same check. Which plans are tied, and the choice among them, are only tested.
 - **The search always ends with a plan, and its tables can always be made,** unless it runs out of memory or stack. The proof doesn't say how long that takes.
 - **The report that's printed is made from these figures,** for the scenario that was read, and exit code 0 means that it was written.
 
@@ -163,9 +166,10 @@ Checked at run time, as a scenario is read: its thresholds are strictly increasi
 Only tested:
 - That a valid scenario is accepted and read as it was written, and which what-ifs are refused.
 - The formulas for an effort's sales, cost and worth, and its rounding to a hundredth of a percent. The proofs above use them as definitions.
-- The integrals and the percentiles, against sums over thin slices, a simulation and a separate model in Python. The proofs above take their answers as given.
+- The integrals and the percentiles, against sums over thin slices, a simulation and a separate model in Python. Percentiles are also tried on teams that are built around a known answer, with types up to 10,000 deviations from it. The proofs above take their answers as given.
 - That the effort that's found is the best one. With certain sales, its worth is within a fifth of a cent of what calculus gives, even at caps and narrow bonuses. With uncertain sales, it's set against 513 even levels, and against random ones near each threshold. Offers and coasting lines are tried where the best effort only just meets them.
-- What the tables and the JSON show, including the dashes for a type that leaves. Also the options, and the other exit codes.
-- How good the search is. It's set against every plan on small grids, against best profits that are known by reasoning, even where hardly any plan beats paying no commission, and against the best plans known for mixed teams on fine grids. On all three examples it has to come within 0.5% of the best known, by each measure. For `--worst-case` that covers just the worst profit.
+- What the tables and the JSON show, including the dashes for a type that leaves, the warning and a search's last line. Also the options, and the other exit codes.
+- How good the search is. It's set against every plan on small grids, against best profits that are known by reasoning, even where hardly any plan beats paying no commission, and against the best plans known for mixed teams on fine grids. On all three examples it has to come within 0.5% of the best known, by each measure. For `--worst-case` that covers just the worst profit. Its expected profit is set against every tied plan on small grids, and against a known plan on a fine one.
+- How long the search takes. [slow/twenty_what_ifs.py](slow/twenty_what_ifs.py) times the first example with twenty what-ifs, and has to be run by hand.
 - That the search applies each case's relief to the plans that it tries. The proof above covers just its last comparison, with your own plan.
 - That what-ifs with no chance don't change the plan that plain `search` finds, and which tiers are worth keeping.
