@@ -7,40 +7,8 @@ const team: Str = embed "../examples/team.json"
 const team_evaluated: Str = embed "../examples/team.evaluate.txt"
 const quota_relief: Str = embed "../examples/quota_relief.json"
 
-fn with_tool(scene: fn()) {
+pub fn with_tool(scene: fn()) {
   scenarios.run(main, autostart: false, files: [("team.json", team)], scene)
-}
-
-test "evaluate reports on a file, or on standard input" with scenarios {
-  with_tool(() => {
-    expect run_command("evaluate team.json") == CommandResult { stdout: team_evaluated }
-    expect run_command("evaluate -", input: team) == CommandResult { stdout: team_evaluated }
-  })
-}
-
-test "a plan that everyone quits has no sales and no spread" with scenarios {
-  unpaid = team.replace(`40000, "tiers": [{"threshold": 0, "rate_percent": 5}]`, "0")
-  with_tool(() => {
-    output = run_command("evaluate -", input: unpaid).stdout
-    expect output.starts_with("Plan, with base pay of 0\n\nNo commission\n")
-    expect output.ends_with("""
-      Sales   0
-      Pay     0
-      Profit  0
-
-      Spread of pay: nobody stays
-      Would coast: nobody
-      Would quit: Rookie, Steady, Veteran, Star
-
-      """)
-  })
-}
-
-test "a type's name can't send codes to the terminal" with scenarios {
-  with_tool(() => {
-    output = run_command("evaluate -", input: team.replace("Star", `Star\u001b[2J`)).stdout
-    expect output.count("[2J") == 2 and not output.has(27)
-  })
 }
 
 test "a bad scenario exits with 1, and a missing file or command with 2" with scenarios {
@@ -578,39 +546,6 @@ test "both searches judge a plan with its relief, and list both plans' tiers" wi
     expect starting.ends_with(starting_end) and best.ends_with(best_end)
     expect run_command("search - {option}", input: scenario)
       == CommandResult { stdout: "{starting}\n\n{best}\n{rise}\n" }
-  })
-}
-
-// Both types give full effort, so their median sales are 200,000 and 1,000,000.
-const far_apart = `
-  {
-    "margin_percent": 30,
-    "rules": {"max_tiers": 2},
-    "plan": {"base_pay": 0, "tiers": [{"threshold": 0, "rate_percent": 10}]},
-    "types": [{
-      "name": "Inside", "sales_at_no_effort": 100000, "sales_at_full_effort": 200000,
-      "full_effort_cost": 1000, "outside_offer": 0, INSIDE
-    }, {
-      "name": "Field", "sales_at_no_effort": 500000, "sales_at_full_effort": 1000000,
-      "full_effort_cost": 1000, "outside_offer": 0, FIELD
-    }]
-  }
-  `
-
-fn people_and_luck(headcount: Int, uncertainty: Int) -> Text {
-  `"headcount": ` + "{headcount}" + `, "uncertainty_percent": ` + "{uncertainty}"
-}
-
-test "a team's percentile may fall between far-apart types" with scenarios {
-  (inside, field, spread) = each(
-    (people_and_luck(5, 5), people_and_luck(5, 5), "p10 19,158, median 33,333, p90 104,208"),
-    (people_and_luck(1, 2), people_and_luck(9, 2), "p10 33,311, median 99,721, p90 102,441"),
-    (people_and_luck(5, 5), people_and_luck(5, 0), "p10 19,158, median 100,000, p90 100,000"),
-  )
-  scenario = far_apart.replace("INSIDE", inside).replace("FIELD", field)
-  with_tool(() => {
-    lines = run_command("evaluate -", input: scenario).stdout.lines()
-    expect lines.filter(line => line.starts_with("Spread")) == ["Spread of pay: {spread}"]
   })
 }
 
