@@ -5,7 +5,6 @@ import ./plan { Plan }
 
 const team: Str = embed "../examples/team.json"
 const team_evaluated: Str = embed "../examples/team.evaluate.txt"
-const quota_relief: Str = embed "../examples/quota_relief.json"
 
 pub fn with_tool(scene: fn()) {
   scenarios.run(main, autostart: false, files: [("team.json", team)], scene)
@@ -136,38 +135,6 @@ fn with_what_ifs(scenario: Str, what_ifs: Str) -> Text {
   scenario.replace(`"rules"`, `"what_ifs": [` + what_ifs + `], "rules"`)
 }
 
-test "a plan's report ends with its cases, and the expected and worst profits" with scenarios {
-  tiers = `
-    {"threshold": 230000, "rate_percent": 14.9}, {"threshold": 335000, "rate_percent": 5.3},
-    {"threshold": 645000, "rate_percent": 13.4}
-    `
-  what_ifs = `
-    {"name": "Slow year", "chance_percent": 25, "change_percent": {"sales": -5}},
-    {"name": "Harder work", "chance_percent": 15, "change_percent": {"cost": 10}},
-    {"name": "Poaching", "chance_percent": 10, "types": ["Star", "Star"],
-      "change_percent": {"offer": 20}},
-    {"name": "Nerves", "change_percent": {"uncertainty": 50, "risk_tolerance": -40}}
-    `
-  on_a_cliff = team.replace(`{"threshold": 0, "rate_percent": 5}`, tiers)
-  ending = """
-
-    What if       Chance     Profit  Would coast  Would quit
-    As described  50.00%  3,334,010  Veteran      nobody
-    Slow year     25.00%  1,951,520  Veteran      Rookie
-    Harder work   15.00%  2,029,897  Veteran      Rookie
-    Poaching      10.00%  3,334,010  Veteran      nobody
-    Nerves         0.00%  2,213,414  Veteran      Rookie
-
-    Expected profit: 2,792,770
-    Worst profit: 1,951,520 (Slow year)
-
-    """
-  with_tool(() => {
-    expect run_command("evaluate -", input: with_what_ifs(on_a_cliff, what_ifs))
-      == CommandResult { stdout: run_command("evaluate -", input: on_a_cliff).stdout + ending }
-  })
-}
-
 const reps = `
   {
     "margin_percent": 30,
@@ -182,62 +149,6 @@ const reps = `
     }]
   }
   `
-
-test "in JSON a plan's report gains its what-ifs, and the two profits" with scenarios {
-  scenario = reps
-    .replace(`"base_pay": 30000`, `"base_pay": 45004`)
-    .replace(`200000, "rate_percent": 7`, `0, "rate_percent": 10`)
-    .replace(`"outside_offer": 30000`, `"outside_offer": 50003`)
-  what_ifs = `
-    {"name": "Poaching", "chance_percent": 12.5, "change_percent": {"offer": 50}},
-    {"name": "Boom", "chance_percent": 20, "change_percent": {"sales": 10}}
-    `
-  gained = `
-    ,"what_ifs":[{"name":"Poaching","chance_percent":12.50,"profit":0,"sales":0,"pay":0,
-    "types":[{"name":"Rep","headcount":10,"verdict":"leaves","effort_percent":0,"mean_sales":0,
-    "mean_pay":0,"best_worth":75004,"outside_offer":75005}]},
-    {"name":"Boom","chance_percent":20.00,"profit":649960,"sales":5500000,"pay":1000040,
-    "pay_spread":{"p10":100004.0000,"median":100004.0000,"p90":100004.0000},
-    "types":[{"name":"Rep","headcount":10,"verdict":"works","effort_percent":100,
-    "mean_sales":550000,"mean_pay":100004,
-    "pay_spread":{"p10":100004.0000,"median":100004.0000,"p90":100004.0000},
-    "best_worth":80004,"outside_offer":50003}]}],"expected_profit":501215,"worst_profit":0}
-    `
-  with_tool(() => {
-    without = run_command("evaluate - --json", input: scenario).stdout
-    expect run_command("evaluate - --json", input: with_what_ifs(scenario, what_ifs))
-      == CommandResult { stdout: json.pretty(without.trim_suffix("}\n") + gained) + "\n" }
-  })
-}
-
-test "a what-if's figures are those of the scenario with its numbers written in" with scenarios {
-  strict = team.replace(`"plan"`, `"coasting_below_percent": 50, "plan"`)
-  what_if = `
-    {"name": "All at once", "types": ["Steady"], "change_percent":
-      {"sales": 12.5, "uncertainty": 0.1, "cost": -3, "risk_tolerance": -75, "offer": 0.01}}
-    `
-  written_in = strict
-    .replace(`200000, "sales_at_full_effort": 800000`, `225000, "sales_at_full_effort": 900000`)
-    .replace(`"uncertainty_percent": 15`, `"uncertainty_percent": 15.02`)
-    .replace(`35000, "risk_tolerance": 40000`, `33950, "risk_tolerance": 10000`)
-    .replace("52000", "52005")
-  with_tool(() => {
-    both =
-      json.parse(run_command("evaluate - --json", input: with_what_ifs(strict, what_if)).stdout)
-    alone = json.parse(run_command("evaluate - --json", input: written_in).stdout)
-    for field in ["profit", "sales", "pay", "pay_spread", "types"] {
-      expect both.at("what_ifs").item(0).at(field).tree() == alone.at(field).tree()
-    }
-  })
-}
-
-test "a what-if's name can't send codes to the terminal, or start a line" with scenarios {
-  what_if = `{"name": "Bust\u001b[2J\nProfit", "change_percent": {"sales": -100}}`
-  with_tool(() => {
-    output = run_command("evaluate -", input: with_what_ifs(reps, what_if)).stdout
-    expect output.count("[2J") == 2 and not output.has(27) and output.count("\nProfit") == 1
-  })
-}
 
 const setbacks = `
   {"name": "Harder work", "chance_percent": 30, "change_percent": {"cost": 30}},
@@ -331,178 +242,6 @@ test "--worst-case and an empty list change nothing without what-ifs" with scena
   })
 }
 
-const two_tier_reps = `
-  {
-    "margin_percent": 30,
-    "rules": {"max_tiers": 2, "threshold_step": 10000},
-    "plan": {"base_pay": 40000, "tiers": [
-      {"threshold": 250000, "rate_percent": 10}, {"threshold": 380000, "rate_percent": 20}
-    ]},
-    "types": [{
-      "name": "Rep", "headcount": 10, "sales_at_no_effort": 100000, "sales_at_full_effort": 500000,
-      "uncertainty_percent": 0, "full_effort_cost": 20000, "cost_steepness": 1,
-      "outside_offer": 45000
-    }]
-  }
-  `
-
-test "in JSON a what-if with relief gains its plan, and one without doesn't" with scenarios {
-  what_ifs = `
-    {"name": "Bad year", "chance_percent": 25, "change_percent": {"sales": -10},
-      "quota_relief_percent": 10},
-    {"name": "No relief", "chance_percent": 10, "change_percent": {"sales": -20}}
-    `
-  gained = `
-    ,"what_ifs":[{"name":"Bad year","chance_percent":25.00,"plan":{"base_pay":40000,
-    "tiers":[{"threshold":230000,"rate_percent":10.00},{"threshold":340000,"rate_percent":20.00}]},
-    "profit":620000,"sales":4500000,"pay":730000,
-    "pay_spread":{"p10":73000.0000,"median":73000.0000,"p90":73000.0000},
-    "types":[{"name":"Rep","headcount":10,"verdict":"works","effort_percent":100,
-    "mean_sales":450000,"mean_pay":73000,
-    "pay_spread":{"p10":73000.0000,"median":73000.0000,"p90":73000.0000},
-    "best_worth":53000,"outside_offer":45000}]},
-    {"name":"No relief","chance_percent":10.00,"profit":0,"sales":0,"pay":0,
-    "types":[{"name":"Rep","headcount":10,"verdict":"leaves","effort_percent":0,"mean_sales":0,
-    "mean_pay":0,"best_worth":40000,"outside_offer":45000}]}],
-    "expected_profit":629500,"worst_profit":0}
-    `
-  with_tool(() => {
-    without = run_command("evaluate - --json", input: two_tier_reps).stdout
-    expect run_command("evaluate - --json", input: with_what_ifs(two_tier_reps, what_ifs))
-      == CommandResult { stdout: json.pretty(without.trim_suffix("}\n") + gained) + "\n" }
-  })
-}
-
-test "a what-if's plan and figures are those of its lowered tiers, written in" with scenarios {
-  own_tier = `{"threshold": 0, "rate_percent": 5}`
-  close = `{"threshold": 240000, "rate_percent": 4}, {"threshold": 245000, "rate_percent": 15}`
-  (tiers, relief, lowered) = each(
-    (close, "0.01", close),
-    (
-      close,
-      "10",
-      `{"threshold": 215000, "rate_percent": 4}, {"threshold": 220000, "rate_percent": 15}`,
-    ),
-    (close, "40", `{"threshold": 145000, "rate_percent": 15}`),
-    (close, "100", `{"threshold": 0, "rate_percent": 15}`),
-    ("", "100", ""),
-  )
-
-  // Relief is for the whole team, though just one type changes.
-  what_if = `{"name": "Raid", "types": ["Star"], "change_percent": {"offer": 50}, `
-    + `"quota_relief_percent": `
-    + "{relief}}"
-  scenario = with_what_ifs(team.replace(own_tier, tiers), what_if)
-  written_in = team.replace(own_tier, lowered).replace("110000", "165000")
-  with_tool(() => {
-    both = json.parse(run_command("evaluate - --json", input: scenario).stdout)
-    alone = json.parse(run_command("evaluate - --json", input: written_in).stdout)
-    for field in ["plan", "profit", "sales", "pay", "pay_spread", "types"] {
-      expect both.at("what_ifs").item(0).at(field).tree() == alone.at(field).tree()
-    }
-  })
-}
-
-// Checks that `evaluate` prints its usual report on the scenario, and then this on the what-ifs.
-fn expect_cases(scenario: Str, what_ifs: Str, ending: Str) {
-  expect run_command("evaluate -", input: with_what_ifs(scenario, what_ifs))
-    == CommandResult { stdout: run_command("evaluate -", input: scenario).stdout + ending }
-}
-
-test "relief keeps the Rookies in a bad year, and its tiers end the report" with scenarios {
-  ending = """
-
-    What if       Chance     Profit  Would coast  Would quit
-    As described  75.00%  3,235,432  Veteran      nobody
-    No relief      5.00%  1,723,823  Veteran      Rookie
-    Bad year      20.00%  2,715,205  Veteran      nobody
-
-    Expected profit: 3,055,806
-    Worst profit: 1,723,823 (No relief)
-    Tiers in Bad year: 16.70% above 185,000; 5.00% above 255,000; 13.80% above 505,000
-
-    """
-  with_zero = quota_relief.replace(`"No relief",`, `"No relief", "quota_relief_percent": 0,`)
-  with_tool(() => {
-    result = run_command("evaluate -", input: quota_relief)
-    expect result.exit_code == 0 and result.stdout.ends_with(ending)
-    expect run_command("evaluate -", input: with_zero) == result
-  })
-}
-
-test "each what-if with relief has a line of tiers, in order, whatever its chance" with scenarios {
-  regions = `
-    {
-      "margin_percent": 30,
-      "rules": {"max_tiers": 3},
-      "plan": {"base_pay": 40000, "tiers": [
-        {"threshold": 0, "rate_percent": 2}, {"threshold": 200004, "rate_percent": 10},
-        {"threshold": 480000, "rate_percent": 0}
-      ]},
-      "types": [{
-        "name": "North", "headcount": 10, "sales_at_no_effort": 100000,
-        "sales_at_full_effort": 500000, "uncertainty_percent": 0, "full_effort_cost": 20000,
-        "cost_steepness": 1, "outside_offer": 45000
-      }, {
-        "name": "South", "headcount": 5, "sales_at_no_effort": 100000,
-        "sales_at_full_effort": 500000, "uncertainty_percent": 0, "full_effort_cost": 20000,
-        "cost_steepness": 1, "outside_offer": 45000
-      }]
-    }
-    `
-  what_ifs = `
-    {"name": "Flood", "chance_percent": 10, "types": ["South"], "change_percent": {"sales": -10},
-      "quota_relief_percent": 12.5},
-    {"name": "Goodwill", "quota_relief_percent": 0.25}
-    `
-  ending = """
-
-    What if       Chance     Profit  Would coast  Would quit
-    As described  90.00%  1,080,005  nobody       nobody
-    Flood         10.00%    870,005  nobody       nobody
-    Goodwill       0.00%  1,075,805  nobody       nobody
-
-    Expected profit: 1,059,005
-    Worst profit: 870,005 (Flood)
-    Tiers in Flood: 2.00% above 0; 10.00% above 175,004; 0.00% above 420,000
-    Tiers in Goodwill: 2.00% above 0; 10.00% above 199,504; 0.00% above 478,800
-
-    """
-  with_tool(() => expect_cases(regions, what_ifs, ending))
-}
-
-test "a plan with no tiers has none after relief" with scenarios {
-  salaried = reps
-    .replace(reps_tier, "")
-    .replace("30000", "45000")
-    .replace(`"margin_percent": 30`, `"margin_percent": 60`)
-  what_if = `
-    {"name": "Bad year", "chance_percent": 50, "change_percent": {"sales": -10},
-      "quota_relief_percent": 100}
-    `
-  ending = """
-
-    What if       Chance   Profit  Would coast  Would quit
-    As described  50.00%  150,000  Rep          nobody
-    Bad year      50.00%   90,000  Rep          nobody
-
-    Expected profit: 120,000
-    Worst profit: 90,000 (Bad year)
-    Tiers in Bad year: none
-
-    """
-  with_tool(() => expect_cases(salaried, what_if, ending))
-}
-
-test "a name in a line of tiers can't send codes to the terminal, or start a line" with scenarios {
-  what_if = `{"name": "Bust\u001b[2J\nProfit", "quota_relief_percent": 0.01}`
-  with_tool(() => {
-    output = run_command("evaluate -", input: with_what_ifs(reps, what_if)).stdout
-    expect output.ends_with("Profit: 7.00% above 200,000\n")
-    expect not output.has(27) and output.count("\nProfit") == 1
-  })
-}
-
 const unsure_reps = `
   {
     "margin_percent": 30,
@@ -546,46 +285,6 @@ test "both searches judge a plan with its relief, and list both plans' tiers" wi
     expect starting.ends_with(starting_end) and best.ends_with(best_end)
     expect run_command("search - {option}", input: scenario)
       == CommandResult { stdout: "{starting}\n\n{best}\n{rise}\n" }
-  })
-}
-
-test "a last tier that pays more than the margin is warned of, as it's written" with scenarios {
-  scenario = `
-    {
-      "margin_percent": 30,
-      "rules": {
-        "max_tiers": 3, "max_rate_percent": 40, "threshold_step": 5000, "rate_step_percent": 0.1
-      },
-      "plan": {"base_pay": 40000, "tiers": [
-        {"threshold": 200000, "rate_percent": 10}, {"threshold": 900000, "rate_percent": 30.1}
-      ]},
-      "types": [{
-        "name": "Rep", "headcount": 10, "sales_at_no_effort": 200000,
-        "sales_at_full_effort": 800000, "uncertainty_percent": 10, "full_effort_cost": 30000,
-        "outside_offer": 45000
-      }],
-      "what_ifs": [{"name": "Bad year", "chance_percent": 20, "change_percent": {"sales": -10},
-        "quota_relief_percent": 10}]
-    }
-    `
-  ending = """
-    Would quit: nobody
-    Warning: sales above 900,000 pay 30.10%, more than the margin of 30.00%.
-
-    What if       Chance     Profit  Would coast  Would quit
-    As described  80.00%  1,391,866  nobody       nobody
-    Bad year      20.00%  1,212,679  nobody       nobody
-
-    Expected profit: 1,356,028
-    Worst profit: 1,212,679 (Bad year)
-    Tiers in Bad year: 10.00% above 180,000; 30.10% above 810,000
-
-    """
-  with_tool(() => {
-    result = run_command("evaluate -", input: scenario)
-    expect (result.exit_code, result.stderr) == (0, "") and result.stdout.ends_with(ending)
-
-    expect not run_command("evaluate - --json", input: scenario).stdout.contains("margin")
   })
 }
 

@@ -12,6 +12,7 @@ pub data Input {
   rules: RulesInput,
   plan: PlanInput,
   types: List<TypeInput>,
+  what_ifs: List<WhatIfInput>? = none,
 }
 
 pub data RulesInput {
@@ -36,18 +37,48 @@ pub data TypeInput {
   outside_offer: Int,
 }
 
+pub data WhatIfInput {
+  name: Text,
+  chance_percent: Hundredths? = none,
+  types: List<Text>? = none,
+  change_percent: ChangeInput? = none,
+  quota_relief_percent: Hundredths? = none,
+}
+
+pub data ChangeInput {
+  sales: Hundredths? = none,
+  uncertainty: Hundredths? = none,
+  cost: Hundredths? = none,
+  risk_tolerance: Hundredths? = none,
+  offer: Hundredths? = none,
+}
+
 pub Input is Json
 
+pub fn what_if(name: Str, chance_percent: Hundredths?, change: ChangeInput) -> WhatIfInput {
+  WhatIfInput { name, chance_percent, change_percent: change }
+}
+
+pub fn WhatIfInput.with_relief(take self, percent: Hundredths) -> WhatIfInput {
+  WhatIfInput { ..self, quota_relief_percent: percent }
+}
+
 // Each tier is a threshold and a rate.
-pub fn paying(base_pay: Int, tiers: [(Int, Hundredths)]) -> PlanInput {
+pub type TierPairs = List<(Int, Hundredths)>
+
+pub fn paying(base_pay: Int, tiers: TierPairs) -> PlanInput {
   PlanInput {
     base_pay,
     tiers: tiers.map(((threshold, rate_percent)) => TierInput { threshold, rate_percent }),
   }
 }
 
-pub fn Input.with_tiers(take self, tiers: [(Int, Hundredths)]) -> Input {
+pub fn Input.with_tiers(take self, tiers: TierPairs) -> Input {
   Input { ..self, plan: paying(@plan.base_pay, tiers) }
+}
+
+pub fn Input.with_what_ifs(take self, take what_ifs: List<WhatIfInput>) -> Input {
+  Input { ..self, what_ifs }
 }
 
 // The scenario is given as standard input.
@@ -82,5 +113,51 @@ pub fn textbook() -> Input {
     rules: RulesInput { max_tiers: 1 },
     plan: paying(30_000, []),
     types: [textbook_type()],
+  }
+}
+
+// Has certain sales and a straight cost, so it gives either full effort or none.
+pub fn rep() -> TypeInput {
+  TypeInput {
+    name: "Rep",
+    headcount: 10,
+    sales_at_no_effort: 100_000,
+    sales_at_full_effort: 500_000,
+    uncertainty_percent: 0,
+    full_effort_cost: 20_000,
+    cost_steepness: 1,
+    outside_offer: 30_000,
+  }
+}
+
+// Has uncertain sales and a quadratic cost.
+pub fn unsure_rep() -> TypeInput {
+  TypeInput {
+    ..rep(),
+    sales_at_full_effort: 600_000,
+    uncertainty_percent: 10,
+    full_effort_cost: 30_000,
+    cost_steepness: none,
+    outside_offer: 45_000,
+  }
+}
+
+// The plan only just buys full effort.
+pub fn reps() -> Input {
+  Input {
+    margin_percent: 30,
+    rules: one_tier(threshold: 200_000, rate: 1, max_rate: 10),
+    plan: paying(30_000, [(200_000, 7)]),
+    types: [rep()],
+  }
+}
+
+// Rules that allow one tier, on a grid.
+pub fn one_tier(threshold: Int, rate: Hundredths?, max_rate: Hundredths? = none) -> RulesInput {
+  RulesInput {
+    max_tiers: 1,
+    max_rate_percent: max_rate,
+    threshold_step: threshold,
+    rate_step_percent: rate,
   }
 }
