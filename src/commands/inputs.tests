@@ -54,6 +54,7 @@ pub data ChangeInput {
 }
 
 pub Input is Json
+pub PlanInput is Json
 
 pub fn what_if(name: Str, chance_percent: Hundredths?, change: ChangeInput) -> WhatIfInput {
   WhatIfInput { name, chance_percent, change_percent: change }
@@ -152,8 +153,20 @@ pub fn reps() -> Input {
   }
 }
 
+pub const harder_work = what_if("Harder work", 30, ChangeInput { cost: 30 })
+
+// Under the reps' own plan, the first of these loses their effort, and the second loses them.
+pub const setbacks: List<WhatIfInput> = [
+  harder_work,
+  what_if("Poaching", 2, ChangeInput { offer: 90 }),
+]
+
 // Rules that allow one tier, on a grid.
-pub fn one_tier(threshold: Int, rate: Hundredths?, max_rate: Hundredths? = none) -> RulesInput {
+pub fn one_tier(
+  threshold: Int,
+  rate: Hundredths? = none,
+  max_rate: Hundredths? = none,
+) -> RulesInput {
   RulesInput {
     max_tiers: 1,
     max_rate_percent: max_rate,
