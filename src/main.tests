@@ -68,6 +68,21 @@ test "a bad scenario exits with 1, and a missing file or command with 2" with sc
   })
 }
 
+test "search refuses a starting plan that has too many tiers, and doesn't trim it" with scenarios {
+  scenario = textbook().with_tiers([(0, 1), (880_000, 30)])
+  message = "commission: the plan has more tiers than max_tiers\n"
+  with_tool(() => {
+    expect scenario.run("search -") == CommandResult { exit_code: 1, stderr: message }
+  })
+}
+
+test "a file that's missing is named" with scenarios {
+  message = "commission: \"missing.json\": no such file or folder\n"
+  with_tool(() => {
+    expect run_command("evaluate missing.json") == CommandResult { exit_code: 2, stderr: message }
+  })
+}
+
 test "both commands refuse a bad what-if with 1" with scenarios {
   command = each("evaluate -", "search -")
   (bad, message) = each(

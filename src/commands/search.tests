@@ -5,7 +5,7 @@ import ../main { with_tool }
 import ../plan { Hundredths }
 import ./inputs {
   ChangeInput, Input, PlanInput, TierPairs, TypeInput, harder_work, one_tier, paying, rep, reps,
-  setbacks, team, team_evaluated, textbook, unsure_rep, what_if,
+  setbacks, team, team_evaluated, textbook, textbook_type, unsure_rep, what_if,
 }
 
 // What `evaluate` prints, under the title that a search gives it.
@@ -45,6 +45,79 @@ test "search ends by saying how much profit rises" with scenarios {
   with_tool(() => {
     expect flat_rates.run("search -").stdout.lines().filter(line => line.starts_with("Profit"))
       == ["Profit   90,000", "Profit    120,000", "Profit rises by 30,000."]
+  })
+}
+
+// The best flat rate is 10%, which just buys full effort.
+fn at_flat_rate(rate: Hundredths) -> Input {
+  Input {
+    ..textbook().with_tiers([(0, rate)]),
+    rules: one_tier(threshold: 10_000_000, rate: 1),
+    types: [TypeInput { ..textbook_type(), name: "Rep", headcount: 4 }],
+  }
+}
+
+test "search prints both plans in full, and counts the rise from a loss" with scenarios {
+  output = """
+    Starting plan, with base pay of 30,000
+
+    Sales above    Rate
+              0  30.00%
+
+    Type  Verdict  People  Effort      Sales      Pay  Pay p10  Pay p90  Over offer
+    Rep   works         4  100.0%  1,000,000  330,000  330,000  330,000     290,000
+
+    Sales   4,000,000
+    Pay     1,320,000
+    Profit   -320,000
+
+    Spread of pay: p10 330,000, median 330,000, p90 330,000
+    Would coast: nobody
+    Would quit: nobody
+    Warning: sales above 0 pay 30.00%, more than the margin of 25.00%.
+
+
+    Best plan found, with base pay of 30,000
+
+    Sales above    Rate
+              0  10.00%
+
+    Type  Verdict  People  Effort      Sales      Pay  Pay p10  Pay p90  Over offer
+    Rep   works         4  100.0%  1,000,000  130,000  130,000  130,000      90,000
+
+    Sales   4,000,000
+    Pay       520,000
+    Profit    480,000
+
+    Spread of pay: p10 130,000, median 130,000, p90 130,000
+    Would coast: nobody
+    Would quit: nobody
+
+    Profit rises by 800,000.
+
+    """
+  with_tool(() => {
+    expect at_flat_rate(30).run("search -") == CommandResult { stdout: output }
+  })
+}
+
+test "in JSON a search has the starting plan's report, and then the best plan's" with scenarios {
+  plans = `
+    {"starting":{"plan":{"base_pay":30000,"tiers":[{"threshold":0,"rate_percent":5.00}]},
+    "profit":360000,"sales":2400000,"pay":240000,"pay_spread":{"p10":60000.0000,
+    "median":60000.0000,"p90":60000.0000},"types":[{"name":"Rep","headcount":4,"verdict":"works",
+    "effort_percent":50,"mean_sales":600000,"mean_pay":60000,"pay_spread":{"p10":60000.0000,
+    "median":60000.0000,"p90":60000.0000},"best_worth":50000,"outside_offer":0}]},
+    "best":{"plan":{"base_pay":30000,"tiers":[{"threshold":0,"rate_percent":10.00}]},
+    "profit":480000,"sales":4000000,"pay":520000,"pay_spread":{"p10":130000.0000,
+    "median":130000.0000,"p90":130000.0000},"types":[{"name":"Rep","headcount":4,
+    "verdict":"works","effort_percent":100,"mean_sales":1000000,"mean_pay":130000,
+    "pay_spread":{"p10":130000.0000,"median":130000.0000,"p90":130000.0000},"best_worth":90000,
+    "outside_offer":0}]}}
+    `
+  with_tool(() => {
+    expect at_flat_rate(5).run("search - --json")
+      == CommandResult { stdout: json.pretty(plans) + "\n" }
   })
 }
 

@@ -5,7 +5,7 @@ import ../main { with_tool }
 import ../plan { Hundredths }
 import ./inputs {
   ChangeInput, Input, RulesInput, TierPairs, TypeInput, WhatIfInput, paying, rep, reps, team,
-  unsure_rep, what_if,
+  textbook, textbook_type, unsure_rep, what_if,
 }
 
 const quota_relief: Str = embed "../../examples/quota_relief.json"
@@ -163,6 +163,52 @@ test "each what-if with relief has a line of tiers, in order, whatever its chanc
 
     """
   with_tool(() => expect_cases(regions, what_ifs, ending))
+}
+
+test "relief merges tiers that land together, and lowers a cap too" with scenarios {
+  scenario = Input {
+    ..textbook().with_tiers([(240_000, 4), (245_000, 15), (900_000, 0)]),
+    rules: RulesInput { max_tiers: 3, threshold_step: 5000 },
+    types: [TypeInput { ..textbook_type(), name: "Rep", headcount: 2 }],
+    what_ifs: [
+      WhatIfInput { name: "Deep", chance_percent: 20, quota_relief_percent: 40 },
+      WhatIfInput { name: "Total", chance_percent: 10, quota_relief_percent: 100 },
+    ],
+  }
+
+  report = """
+    Plan, with base pay of 30,000
+
+    Sales above    Rate
+        240,000   4.00%
+        245,000  15.00%
+        900,000   0.00%
+
+    Type  Verdict  People  Effort    Sales      Pay  Pay p10  Pay p90  Over offer
+    Rep   works         2   87.5%  900,000  128,450  128,450  128,450      97,825
+
+    Sales   1,800,000
+    Pay       256,900
+    Profit    193,100
+
+    Spread of pay: p10 128,450, median 128,450, p90 128,450
+    Would coast: nobody
+    Would quit: nobody
+
+    What if       Chance   Profit  Would coast  Would quit
+    As described  70.00%  193,100  nobody       nobody
+    Deep          20.00%   91,500  nobody       nobody
+    Total         10.00%   40,000  Rep          nobody
+
+    Expected profit: 157,470
+    Worst profit: 40,000 (Total)
+    Tiers in Deep: 15.00% above 145,000; 0.00% above 540,000
+    Tiers in Total: 0.00% above 0
+
+    """
+  with_tool(() => {
+    expect scenario.run("evaluate -") == CommandResult { stdout: report }
+  })
 }
 
 test "a plan with no tiers has none after relief" with scenarios {
