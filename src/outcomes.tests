@@ -1,22 +1,22 @@
 import ./plan { Hundredths, Tier, Tiers, max_amount }
 import ./samples { PlanSample, plan_from }
 
-fn flat_rate() -> Curve {
+fn flat_curve() -> Curve {
   Curve.of(Plan { base_pay: 1000, tiers: [Tier { threshold: 0, rate: 10 }] })
 }
 
 test "a flat rate costs the textbook risk premium, half the variance over the tolerance" {
   sales = Sales { median: 1e6, deviation: 1e4 }
-  expect flat_rate().mean_pay(sales).is_near(101_000.0, 1e-6)
-  expect flat_rate().certainty_equivalent(sales, none).is_near(101_000.0, 1e-6)
-  expect flat_rate().certainty_equivalent(sales, 5000.0).is_near(100_900.0, 1e-6)
+  expect flat_curve().mean_pay(sales).is_near(101_000.0, 1e-6)
+  expect flat_curve().certainty_equivalent(sales, none).is_near(101_000.0, 1e-6)
+  expect flat_curve().certainty_equivalent(sales, 5000.0).is_near(100_900.0, 1e-6)
 
   // Here exp(-pay / tolerance) is about 1e-3000.
-  expect flat_rate().certainty_equivalent(sales, 12.5).is_near(61_000.0, 1e-6)
+  expect flat_curve().certainty_equivalent(sales, 12.5).is_near(61_000.0, 1e-6)
 }
 
 test "certain sales are worth just their pay" {
-  expect flat_rate().certainty_equivalent(Sales { median: 500.0, deviation: 0.0 }, 1.0) == 1050.0
+  expect flat_curve().certainty_equivalent(Sales { median: 500.0, deviation: 0.0 }, 1.0) == 1050.0
 }
 
 test "luck can't make sales negative" {

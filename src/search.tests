@@ -233,10 +233,15 @@ test "however few plans beat paying no commission, the search finds nearly all o
   expect search(scenario, Tuning {}).profit - without >= 0.95 * gain
 }
 
-fn with_what_ifs(take scenario: Scenario, what_ifs: [(Percent, Changes)]) -> Scenario {
+// Each what-if has a chance and its changes, and they all get the same relief.
+fn with_what_ifs(
+  take scenario: Scenario,
+  what_ifs: [(Percent, Changes)],
+  relief: Percent = 0,
+) -> Scenario {
   for (chance, changes) in what_ifs {
     sellers = scenario.sellers.map(seller => changes.apply(seller))
-    scenario.what_ifs.push(Case { name: "What if", chance, sellers })
+    scenario.what_ifs.push(Case { name: "What if", chance, sellers, relief })
   }
 
   scenario
@@ -420,22 +425,11 @@ test "a plan is replaced for a gain of 1.00, and not for 0.99, by every measure"
   expect (found == scenario.plan) == (rate < 1)
 }
 
-fn with_relief(
-  take team: Scenario,
-  chance: Percent,
-  changes: Changes,
-  relief: Percent,
-) -> Scenario {
-  sellers = team.sellers.map(seller => changes.apply(seller))
-  team.what_ifs.push(Case { name: "Relieved", chance, sellers, relief })
-  team
-}
-
 test "relief in a what-if that has no chance doesn't change the plan that's found" {
   var rng = random.new(each(0..3))
   team = scenario_with([random_seller(edit rng), random_seller(edit rng)])
   scenario = with_rules(team, Rules { max_tiers: 2 })
-  expect search(with_relief(scenario, 0, Changes {}, 60)) == search(scenario)
+  expect search(with_what_ifs(scenario, [(0, Changes {})], relief: 60)) == search(scenario)
 }
 
 test "on a small grid with relief, the search finds the best plan of all by either measure" {
@@ -444,7 +438,7 @@ test "on a small grid with relief, the search finds the best plan of all by eith
   (seed, relief): (Int, Percent) = each((0, 15), (1, 30), (2, 50), (3, 100))
   var rng = random.new(seed)
   team = with_rules(scenario_with([random_seller(edit rng), random_seller(edit rng)]), coarse)
-  scenario = with_relief(team, 40, Changes { sales: -30 }, relief)
+  scenario = with_what_ifs(team, [(40, Changes { sales: -30 })], relief)
   best = highest_of_all(plan => measured(scenario, plan, worst_case))
   found = search(scenario, Tuning { worst_case }).plan
   expect measured(scenario, found, worst_case).is_near(best, 1e-4 * best.abs())
@@ -452,7 +446,7 @@ test "on a small grid with relief, the search finds the best plan of all by eith
 
 test "a threshold far above anyone's sales is found, if relief brings it within reach" {
   team = with_rules(scenario_with([textbook_seller()]), Rules { max_tiers: 1, rate_step: 10 })
-  scenario = with_relief(team, 100, Changes {}, each(50, 90, 99.9, 99.99))
+  scenario = with_what_ifs(team, [(100, Changes {})], relief: each(50, 90, 99.9, 99.99))
 
   // The margin on 1,000,000, less the base pay and the cost of full effort.
   expect 179_900.0 <= measured(scenario, search(scenario).plan, false) <= 180_000.0
@@ -460,7 +454,7 @@ test "a threshold far above anyone's sales is found, if relief brings it within 
 
 test "a tier that only relief reaches is added above those for the team as described" {
   team = with_rules(scenario_with([textbook_seller()]), Rules { max_tiers: 3 })
-  scenario = with_relief(team, 50, Changes { cost: -50 }, 90)
+  scenario = with_what_ifs(team, [(50, Changes { cost: -50 })], relief: 90)
 
   // 10% from 600,000 to 1,000,000 earns 180,000 as described. With 5% above 6,000,000 too, the
   // what-if pays 4,000 for the first tier and 20,000 for full effort, and earns 196,000.
@@ -469,7 +463,7 @@ test "a tier that only relief reaches is added above those for the team as descr
 
 test "with 100% relief, a top tier that nobody else reaches sets that case's flat rate" {
   team = with_rules(scenario_with([textbook_seller()]), Rules { max_tiers: 2 })
-  scenario = with_relief(team, 50, Changes { cost: -50 }, 100)
+  scenario = with_what_ifs(team, [(50, Changes { cost: -50 })], relief: 100)
 
   // As described the most is 180,000. At half the cost a flat 5% is best, and earns 170,000.
   expect 174_900.0 <= measured(scenario, search(scenario).plan, false) <= 175_000.01
