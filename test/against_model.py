@@ -1,19 +1,14 @@
 #!/usr/bin/env python3
 """Compares the built program's JSON with a slow model that was written from the definitions."""
-import json
 import math
-import os
-import subprocess
 from statistics import NormalDist
+
+from helpers import run, tiers_from
 
 SCENARIO = {
     "margin_percent": 35,
     "rules": {"max_tiers": 3},
-    "plan": {"base_pay": 2000, "tiers": [
-        {"threshold": 10000, "rate_percent": 3},
-        {"threshold": 40000, "rate_percent": 14.5},
-        {"threshold": 75000, "rate_percent": 2},
-    ]},
+    "plan": {"base_pay": 2000, "tiers": tiers_from([(10000, 3), (40000, 14.5), (75000, 2)])},
     "types": [
         {"name": name, "headcount": headcount, "sales_at_no_effort": idle,
          "sales_at_full_effort": full, "uncertainty_percent": uncertainty,
@@ -62,8 +57,7 @@ def expect_near(what, actual, expected, tolerance):
     assert abs(actual - expected) <= tolerance, f"{what} is {actual}, but should be {expected}"
 
 
-report = json.loads(subprocess.check_output(
-    [os.environ["PROGRAM"], "evaluate", "-", "--json"], input=json.dumps(SCENARIO).encode()))
+report = run(SCENARIO, "evaluate")
 assert report["plan"] == SCENARIO["plan"]
 assert [row["verdict"] for row in report["types"]] == ["works", "coasts", "works", "leaves"]
 

@@ -1,8 +1,9 @@
 #!/usr/bin/env python3
 """Checks that the built program exits with 3 when a real pipe or device won't take its text."""
-import json
 import os
 import subprocess
+
+from helpers import run_raw
 
 SCENARIO = {
     "margin_percent": 25, "rules": {"max_tiers": 1}, "plan": {"base_pay": 100},
@@ -18,7 +19,6 @@ if os.path.exists("/dev/full"):
 
 for name, output in outputs.items():
     for command in ["evaluate -", "search -", "--help", "search --help"]:
-        result = subprocess.run([os.environ["PROGRAM"], *command.split()], stdout=output,
-                                stderr=subprocess.PIPE, input=json.dumps(SCENARIO).encode())
+        result = run_raw(SCENARIO, command.split(), stdout=output, stderr=subprocess.PIPE)
         assert result.returncode == 3, (name, result)
         assert result.stderr.startswith(b"commission: output was lost: "), (name, result)

@@ -1,28 +1,18 @@
 #!/usr/bin/env python3
 """Searches the example with relief by each measure, and checks its bad year against `evaluate`."""
-import json
-import os
-import pathlib
-import subprocess
+from helpers import example, run, tiers_from
 
-EXAMPLE = json.loads(
-    (pathlib.Path(__file__).parent.parent / "examples/quota_relief.json").read_text())
+EXAMPLE = example("quota_relief")
 SLOW_TYPES = [{**seller, **{field: seller[field] * 9 // 10
                             for field in ["sales_at_no_effort", "sales_at_full_effort"]}}
               for seller in EXAMPLE["types"]]
-
-
-def run(scenario, command, *options):
-    return json.loads(subprocess.check_output(
-        [os.environ["PROGRAM"], command, "-", "--json", *options],
-        input=json.dumps(scenario).encode()))
 
 
 def lowered(plan):
     """By 15%, to the nearest 5,000. A tier replaces a lower one that lands on the same amount."""
     rates = {(tier["threshold"] * 85 + 250000) // 500000 * 5000: tier["rate_percent"]
              for tier in plan["tiers"]}
-    return {**plan, "tiers": [{"threshold": t, "rate_percent": r} for t, r in rates.items()]}
+    return {**plan, "tiers": tiers_from(rates.items())}
 
 
 # The best figures known were found with --tries 48.

@@ -1,19 +1,10 @@
 #!/usr/bin/env python3
 """Checks how near the search comes to the best profit, for mixed teams on fine grids."""
-import json
-import os
-import pathlib
-import subprocess
+from helpers import example, run, with_tiers
 
-EXAMPLE = json.loads((pathlib.Path(__file__).parent.parent / "examples/team.json").read_text())
+EXAMPLE = example("team")
 FIELDS = ["headcount", "sales_at_no_effort", "sales_at_full_effort", "uncertainty_percent",
           "full_effort_cost", "outside_offer", "risk_tolerance"]
-
-
-def run(scenario, command, *options):
-    return json.loads(subprocess.check_output(
-        [os.environ["PROGRAM"], command, "-", "--json", *options],
-        input=json.dumps(scenario).encode()))
 
 
 def team(*rows):
@@ -24,8 +15,7 @@ def team(*rows):
 
 
 def profit_of(scenario, *tiers):
-    plan = {**scenario["plan"], "tiers": [{"threshold": t, "rate_percent": r} for t, r in tiers]}
-    return run({**scenario, "plan": plan}, "evaluate")["profit"]
+    return run(with_tiers(scenario, tiers), "evaluate")["profit"]
 
 
 def percents_short(scenario, best, seeds):

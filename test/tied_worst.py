@@ -1,8 +1,6 @@
 #!/usr/bin/env python3
 """Checks that --worst-case uses a spare tier for expected profit, whatever the seed."""
-import json
-import os
-import subprocess
+from helpers import run, with_tiers
 
 SCENARIO = {
     "margin_percent": 30,
@@ -15,24 +13,16 @@ SCENARIO = {
     "what_ifs": [{"name": "Slump", "chance_percent": 10, "change_percent": {"sales": -40}}],
 }
 
-
-def run(tiers, command, *options):
-    plan = {**SCENARIO["plan"], "tiers": [{"threshold": t, "rate_percent": r} for t, r in tiers]}
-    return json.loads(subprocess.check_output(
-        [os.environ["PROGRAM"], command, "-", "--json", *options],
-        input=json.dumps({**SCENARIO, "plan": plan}).encode()))
-
-
 KNOWN = [(340000, 30.9), (575000, 4.7), (775000, 28)]
-known = run(KNOWN, "evaluate")
+known = run(with_tiers(SCENARIO, KNOWN), "evaluate")
 assert (known["worst_profit"], known["expected_profit"]) == (486757.73, 865412.78), known
 
 for seed in range(1, 9):
-    best = run([], "search", "--worst-case", "--seed", str(seed))["best"]
+    best = run(with_tiers(SCENARIO, []), "search", "--worst-case", "--seed", str(seed))["best"]
     assert best["expected_profit"] >= known["expected_profit"], (seed, best["expected_profit"])
     assert best["worst_profit"] >= 0.9999 * known["worst_profit"], (seed, best["worst_profit"])
 
 # Without its last tier, the known plan has the same worst profit, and none of that may be lost.
-best = run(KNOWN[:2], "search", "--worst-case")["best"]
+best = run(with_tiers(SCENARIO, KNOWN[:2]), "search", "--worst-case")["best"]
 assert best["expected_profit"] >= known["expected_profit"], best
 assert best["worst_profit"] >= known["worst_profit"], best

@@ -1,19 +1,10 @@
 #!/usr/bin/env python3
 """Searches the example with what-ifs by each measure, and checks each case against `evaluate`."""
-import json
-import os
-import pathlib
-import subprocess
+from helpers import example, run
 
-EXAMPLE = json.loads((pathlib.Path(__file__).parent.parent / "examples/what_ifs.json").read_text())
+EXAMPLE = example("what_ifs")
 FIELDS = {"sales": ["sales_at_no_effort", "sales_at_full_effort"], "cost": ["full_effort_cost"],
           "offer": ["outside_offer"]}
-
-
-def run(scenario, command, *options):
-    return json.loads(subprocess.check_output(
-        [os.environ["PROGRAM"], command, "-", "--json", *options],
-        input=json.dumps(scenario).encode()))
 
 
 def written_in(what_if, seller):
