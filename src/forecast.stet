@@ -50,9 +50,6 @@ pub spec fn Response.is_of(self, seller: Seller, curve: Curve, coasting_below: P
 
 fn respond(seller: Seller, curve: Curve, coasting_below: Percent) -> Response {
   claim result.is_of(seller, curve, coasting_below)
-  claim identical(result.best_worth, seller.best_choice(curve).worth().round_to(2))
-  claim (result.verdict is :leaves) == (result.best_worth < F64(seller.outside_offer))
-  claim if result.verdict is :leaves { result.sales == 0.0 and result.pay == 0.0 }
 
   best = seller.best_choice(curve)
 
@@ -85,14 +82,6 @@ pub data Forecast { responses: List<Response>, sales: F64, pay: F64, profit: F64
 
 pub fn forecast(scenario: Scenario, plan: Plan) -> Forecast {
   claim result.responses.size == scenario.sellers.size
-  claim every i, response in result.responses {
-    (response.verdict is :leaves) == (response.best_worth < F64(scenario.sellers[i].outside_offer))
-  }
-
-  claim every response in result.responses {
-    if response.verdict is :leaves { response.sales == 0.0 and response.pay == 0.0 }
-  }
-
   claim every i, response in result.responses {
     response.is_of(scenario.sellers[i], Curve.of(plan), scenario.coasting_below)
   }
