@@ -42,7 +42,7 @@ pub fn without_one_tier(objective: Objective, plan: Plan) -> List<Candidate> {
 
 // The plans that lack one tier, or have one threshold or rate moved by 1, 2, 4 or more steps.
 fn neighbors(objective: Objective, plan: Plan) -> List<List<Sketch>> {
-  rules = objective.rules
+  rules = objective.scenario.rules
   threshold_moves = moves(F64(rules.threshold_step), sales_ceiling(objective))
   rate_moves = moves(F64(rules.rate_step), F64(rules.max_rate))
   tiers = sketch_of(plan)

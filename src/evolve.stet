@@ -162,8 +162,8 @@ fn is_close(best: Score, other: Score, share: F64) -> Bool {
 // Meeting a goal may take any rate, as when the lowest one that's allowed is far above the margin.
 fn random_sketch(objective: Objective, aim: Aim, edit rng: Rng) -> Sketch {
   sales = objective.reaches[rng.below(objective.reaches.size)]
-  max_rate = F64(objective.rules.max_rate)
-  top_rate = if aim.needed == 0 { min(max_rate, 2.0 * F64(objective.margin)) } else { max_rate }
+  (max_rate, margin) = (F64(objective.scenario.rules.max_rate), F64(objective.scenario.margin))
+  top_rate = if aim.needed == 0 { min(max_rate, 2.0 * margin) } else { max_rate }
   Sketch {
     threshold: rng.float() * (sales.median + 2.0 * sales.deviation),
     rate: rng.float().powi(2) * top_rate,
@@ -193,7 +193,7 @@ fn offspring(
     threshold = leader[i].threshold - tier.threshold + first[i].threshold - second[i].threshold
     rate = leader[i].rate - tier.rate + first[i].rate - second[i].rate
     tier.threshold = moved(tier.threshold, weight * threshold, F64.infinity())
-    tier.rate = moved(tier.rate, weight * rate, F64(objective.rules.max_rate))
+    tier.rate = moved(tier.rate, weight * rate, F64(objective.scenario.rules.max_rate))
   }
 
   child

@@ -77,39 +77,41 @@ pub spec fn total_pay(sellers: [Seller], curve: Curve) -> F64 {
   sellers.sum(seller => F64(seller.headcount) * curve.mean_pay(sales_at_best_effort(seller, curve)))
 }
 
-// There's a response for each of the scenario's types, in order. The amounts are the team's means.
+// There's a response for each of the team's types, in order. The amounts are the team's means.
 pub data Forecast { responses: List<Response>, sales: F64, pay: F64, profit: F64 }
 
 pub fn forecast(scenario: Scenario, plan: Plan) -> Forecast {
-  claim result.responses.size == scenario.sellers.size
+  forecast_team(scenario, scenario.sellers, plan)
+}
+
+// The forecast with these types in place of the scenario's own.
+pub fn forecast_team(scenario: Scenario, sellers: [Seller], plan: Plan) -> Forecast {
+  claim result.responses.size == sellers.size
   claim every i, response in result.responses {
-    response.is_of(scenario.sellers[i], Curve.of(plan), scenario.coasting_below)
+    response.is_of(sellers[i], Curve.of(plan), scenario.coasting_below)
   }
 
   // The team's totals come from those who stay, and from nobody else.
   claim identical(
     result.sales,
-    total_sales(those_who_stay(scenario.sellers, Curve.of(plan)), Curve.of(plan)),
+    total_sales(those_who_stay(sellers, Curve.of(plan)), Curve.of(plan)),
   )
-  claim identical(
-    result.pay,
-    total_pay(those_who_stay(scenario.sellers, Curve.of(plan)), Curve.of(plan)),
-  )
+  claim identical(result.pay, total_pay(those_who_stay(sellers, Curve.of(plan)), Curve.of(plan)))
   claim identical(
     result.profit,
     result.sales * (F64(scenario.margin.units) / 10_000.0) - result.pay,
   )
 
   curve = Curve.of(plan)
-  responses = scenario.sellers.map(seller => respond(seller, curve, scenario.coasting_below))
+  responses = sellers.map(seller => respond(seller, curve, scenario.coasting_below))
 
   var sales = 0.0, pay = 0.0
   for i, response in responses {
-    invariant identical(sales, total_sales(those_who_stay(scenario.sellers[..i], curve), curve))
-    invariant identical(pay, total_pay(those_who_stay(scenario.sellers[..i], curve), curve))
+    invariant identical(sales, total_sales(those_who_stay(sellers[..i], curve), curve))
+    invariant identical(pay, total_pay(those_who_stay(sellers[..i], curve), curve))
 
     if response.verdict is :leaves { continue }
-    people = F64(scenario.sellers[i].headcount)
+    people = F64(sellers[i].headcount)
     sales += people * response.sales
     pay += people * response.pay
   }

@@ -14,8 +14,7 @@ import ./seller { Seller }
 pub data Goal { case_index: Size, seller_index: Size, least_effort: F64 }
 
 pub fn Goal.is_in(self, objective: Objective) -> Bool {
-  @case_index < objective.cases.size
-    and @seller_index < objective.cases[@case_index].scenario.sellers.size
+  @case_index < objective.cases.size and @seller_index < objective.cases[@case_index].sellers.size
 }
 
 // `teams` has a forecast for each case.
@@ -116,9 +115,9 @@ fn goals_of(objective: Objective, case_index: Size) -> List<Goal> {
 
   claim are_in(result, objective)
 
-  scenario = objective.cases[case_index].scenario
-  List.filled_by(scenario.sellers.size, seller_index => {
-    effort = scenario.sellers[seller_index].best_choice(whole_margin(scenario)).effort
+  sellers = objective.cases[case_index].sellers
+  List.filled_by(sellers.size, seller_index => {
+    effort = sellers[seller_index].best_choice(whole_margin(objective.scenario)).effort
     Goal { case_index, seller_index, least_effort: effort / 2.0 }
   })
 }
@@ -129,13 +128,13 @@ fn missed_goals(objective: Objective, goals: [Goal], teams: [Forecast]) -> List<
 
   claim are_in(result, objective)
 
+  scenario = objective.scenario
   var missed = List<(Goal, F64)>()
   for goal in goals {
     invariant every entry in missed { entry.0.is_in(objective) }
 
-    scenario = objective.cases[goal.case_index].scenario
     response = teams[goal.case_index].responses[goal.seller_index]
-    seller = scenario.sellers[goal.seller_index]
+    seller = objective.cases[goal.case_index].sellers[goal.seller_index]
     earned = response.sales * scenario.margin.fraction() - response.pay
     gain = profit_ceiling(scenario, seller) - earned
     if gain > 0.0 and not goal.is_met(teams) { missed.push((goal, F64(seller.headcount) * gain)) }
@@ -148,9 +147,9 @@ fn missed_goals(objective: Objective, goals: [Goal], teams: [Forecast]) -> List<
 fn Goal.is_worth_meeting(self, objective: Objective) -> Bool {
   require @is_in(objective)
 
-  scenario = objective.cases[@case_index].scenario
-  seller = scenario.sellers[@seller_index]
-  profit_ceiling(scenario, seller) > 0.0 or seller.outside_offer <= objective.base_pay
+  scenario = objective.scenario
+  seller = objective.cases[@case_index].sellers[@seller_index]
+  profit_ceiling(scenario, seller) > 0.0 or seller.outside_offer <= scenario.plan.base_pay
 }
 
 // Pays people all that their sales earn, so that they weigh an effort as the company would.

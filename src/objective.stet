@@ -1,49 +1,42 @@
 // What a search is looking for, and how well a plan does by that.
-import ./forecast { Forecast, forecast }
+import ./forecast { Forecast, forecast_team }
 import ./outcomes { Sales }
 import ./outlook { Prospect, outlook }
-import ./plan { Amount, Percent, Plan }
+import ./plan { Plan }
 import ./relief { relieved }
-import ./rules { Rules, Sketch }
-import ./scenario { Scenario }
+import ./rules { Sketch }
+import ./scenario { Case, Scenario }
 
 pub type Measure = profit | expected_profit | worst_profit
 
-// A case that counts toward the measure, as a scenario of its own.
-pub data Counted { chance: Percent, scenario: Scenario, relief: Percent = 0 }
-
 pub data Objective {
   measure: Measure,
-  margin: Percent,
-  rules: Rules,
-  base_pay: Amount,
-  cases: List<Counted>,
+  scenario: Scenario,
+  cases: List<Case>,       // Those that count toward the measure.
   reaches: List<Sales>,    // Where thresholds can matter, for each type of every case.
   tied_from: F64? = none,  // Any worst profit from here up is as good as another.
 } where not cases.is_empty() and not reaches.is_empty()
 
 // Each type's sales at full effort, on the scale of the plan's own thresholds. With 50% relief a
 // type reaches thresholds of twice its sales. With 100% it reaches any, so they aren't scaled.
-fn Counted.reaches(self) -> List<Sales> {
-  share = if @relief == 100 { 1.0 } else { 1.0 - @relief.fraction() }
-  @scenario.sellers.map(seller => {
+fn reaches(case: Case) -> List<Sales> {
+  share = if case.relief == 100 { 1.0 } else { 1.0 - case.relief.fraction() }
+  case.sellers.map(seller => {
     sales = seller.sales(1.0)
     Sales { median: sales.median / share, deviation: sales.deviation / share }
   })
 }
 
 pub fn Objective.new(scenario: Scenario, worst_case: Bool = false) -> Objective {
-  claim result.rules == scenario.rules and result.base_pay == scenario.plan.base_pay
+  claim identical(result.scenario, scenario)
   claim (result.measure is :worst_profit) == (worst_case and not scenario.what_ifs.is_empty())
   claim (result.measure is :expected_profit)
     == (not worst_case and scenario.what_ifs.any(case => case.chance > 0))
 
-  described = scenario.with_team(scenario.sellers)
-  var cases: List<Counted> = [Counted { chance: scenario.described_chance(), scenario: described }]
-  for case in scenario.what_ifs {
-    if case.chance == 0 and not worst_case { continue }
-    changed = scenario.with_team(case.sellers)
-    cases.push(Counted { chance: case.chance, scenario: changed, relief: case.relief })
+  // The team as described counts even if the what-ifs leave it no chance.
+  var cases = List<Case>()
+  for i, case in scenario.cases() {
+    if i == 0 or worst_case or case.chance > 0 { cases.push(case) }
   }
 
   measure: Measure = if cases.size == 1 {
@@ -54,14 +47,7 @@ pub fn Objective.new(scenario: Scenario, worst_case: Bool = false) -> Objective 
     :expected_profit
   }
 
-  Objective {
-    measure,
-    margin: scenario.margin,
-    rules: scenario.rules,
-    base_pay: scenario.plan.base_pay,
-    reaches: cases.flat_map(case => case.reaches()),
-    cases,
-  }
+  Objective { measure, scenario, reaches: cases.flat_map(reaches), cases }
 }
 
 pub data Candidate {
@@ -100,32 +86,34 @@ pub fn lowest_tied(highest: F64) -> F64 {
   (cents - (cents.abs() / 10_000.0).floor()) / 100.0
 }
 
-pub fn Objective.fit(self, sketches: [Sketch]) -> Plan { @rules.fit(@base_pay, sketches) }
+pub fn Objective.fit(self, sketches: [Sketch]) -> Plan {
+  @scenario.rules.fit(@scenario.plan.base_pay, sketches)
+}
 
 pub fn Objective.judge(self, take plan: Plan) -> Candidate { @weigh(@forecasts(plan), plan) }
 
 pub fn Objective.forecasts(self, plan: Plan) -> List<Forecast> {
   claim @is_forecast_by(result)
 
-  @cases.map(case => case.forecast(plan, @rules))
+  @cases.map(case => @forecast(case, plan))
 }
 
-fn Counted.forecast(self, plan: Plan, rules: Rules) -> Forecast {
-  claim result.responses.size == @scenario.sellers.size
+fn Objective.forecast(self, case: Case, plan: Plan) -> Forecast {
+  claim result.responses.size == case.sellers.size
 
-  forecast(@scenario, relieved(plan, @relief, rules))
+  forecast_team(@scenario, case.sellers, relieved(plan, case.relief, @scenario.rules))
 }
 
 // Whether one case is enough to show that the plan's `worst` is below `least`.
 pub fn Objective.falls_short(self, plan: Plan, case_index: Size, least: F64) -> Bool {
   case = @cases.get(case_index) else return false
-  @measure is :worst_profit and case.forecast(plan, @rules).profit.round_to(2) < least
+  @measure is :worst_profit and @forecast(case, plan).profit.round_to(2) < least
 }
 
 // Whether there's a response for each type of each case.
 pub spec fn Objective.is_forecast_by(self, teams: [Forecast]) -> Bool {
   teams.size == @cases.size
-    and every i, team in teams { team.responses.size == @cases[i].scenario.sellers.size }
+    and every i, team in teams { team.responses.size == @cases[i].sellers.size }
 }
 
 // `teams` has the plan's forecast for each case.

@@ -1,6 +1,5 @@
-import ./plan { Hundredths }
+import ./plan { Hundredths, Percent }
 import ./samples { PlanSample, SellerSample, plan_from, scenario_with, seller_from }
-import ./scenario { Case }
 import ./summary { summarize }
 
 type Chance = Int where 1 <= it <= 10_000

@@ -3,7 +3,7 @@ import json { Json }
 import ./plan { Hundredths, Percent, Plan }
 import ./rules { Rules }
 import ./seller { Seller }
-import ./what_if { WhatIf }
+import ./what_if { WhatIf, as_described }
 
 pub type Sellers = List<Seller> where not it.is_empty(), "needs at least one type"
 
@@ -30,6 +30,19 @@ fn total_chance(cases: [Case]) -> Hundredths {
 }
 
 pub fn Scenario.described_chance(self) -> Percent { 100 - total_chance(@what_ifs) }
+
+// The team as described, with the chance that's left over, and then each what-if.
+pub fn Scenario.cases(self) -> List<Case> {
+  claim result.size == 1 + @what_ifs.size
+  claim identical(result[0].sellers, @sellers) and result[0].relief == 0
+  claim every i, case in @what_ifs { identical(result[i + 1], case) }
+
+  var cases: List<Case> = [
+    Case { name: as_described, chance: @described_chance(), sellers: @sellers },
+  ]
+  cases.extend(@what_ifs)
+  cases
+}
 
 // The scenario with these types written in, and no what-ifs.
 pub fn Scenario.with_team(self, take sellers: Sellers) -> Scenario {

@@ -139,7 +139,7 @@ fn Search.improve(edit self, objective: Objective, plan: Plan) -> Candidate {
 // nothing worthwhile.
 fn Search.add_tiers(edit self, objective: Objective, take start: Candidate) -> Candidate {
   var best = start, misses = 0
-  for fewer in max(best.plan.tiers.size - 1, 0)..objective.rules.max_tiers {
+  for fewer in max(best.plan.tiers.size - 1, 0)..objective.scenario.rules.max_tiers {
     found = @best_of_tries(objective, fewer + 1, best.plan)
     allows_more = fewer >= best.plan.tiers.size
     is_a_gain = if allows_more { is_worthwhile(found, best) } else { found.rank() > best.rank() }
