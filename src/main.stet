@@ -3,8 +3,8 @@ must only panic explicitly
 
 import cli
 import io
-import json { Json }
 import system
+import ./json_report
 import ./report
 import ./scenario { Invalid, Scenario, parse }
 import ./search { Tuning, best_plan }
@@ -53,13 +53,13 @@ fn evaluate(scenario: Scenario, as_json: Bool) -> Text {
 
   claim result
     == if as_json {
-      json_text(summarize(scenario, scenario.plan))
+      json_report.describe(summarize(scenario, scenario.plan))
     } else {
       report.describe("Plan", summarize(scenario, scenario.plan))
     }
 
   summary = summarize(scenario, scenario.plan)
-  if as_json { json_text(summary) } else { report.describe("Plan", summary) }
+  if as_json { json_report.describe(summary) } else { report.describe("Plan", summary) }
 }
 
 fn search(scenario: Scenario, tuning: Tuning, as_json: Bool) -> Text {
@@ -71,17 +71,19 @@ fn search(scenario: Scenario, tuning: Tuning, as_json: Bool) -> Text {
   }
 
   claim result
-    == if as_json { json_text(expected) } else { report.compare(expected, tuning.worst_case) }
+    == if as_json {
+      json_report.compare(expected)
+    } else {
+      report.compare(expected, tuning.worst_case)
+    }
 
   plans = Comparison {
     starting: summarize(scenario, scenario.plan),
     best: summarize(scenario, best_plan(scenario, tuning)),
   }
 
-  if as_json { json_text(plans) } else { report.compare(plans, tuning.worst_case) }
+  if as_json { json_report.compare(plans) } else { report.compare(plans, tuning.worst_case) }
 }
-
-fn json_text<T: Json>(value: T) -> Text { json.pretty(json.encode(value)) + "\n" }
 
 fn main() -> u8 {
   claim never uses files except [files.read]

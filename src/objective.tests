@@ -27,12 +27,12 @@ test "a plan is judged by the figures that its report shows" (
   }
 
   plan = plan_from(sample)
-  summary = summarize(scenario, plan)
-  expect summary.expected_profit == Objective(scenario).judge(plan).profit
+  reported = summarize(scenario, plan).outlook
+  expect reported.expected == Objective(scenario).judge(plan).profit
 
   objective = Objective(scenario, worst_case: true)
   cautious = objective.judge(plan)
-  expect summary.worst_profit == cautious.worst and summary.expected_profit == cautious.profit
+  expect reported.worst == cautious.worst and reported.expected == cautious.profit
 
   // One case alone rules the plan out just where its worst profit would.
   expect objective.falls_short(plan, cautious.worst_index, cautious.worst + 0.01)

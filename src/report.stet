@@ -4,8 +4,7 @@ import unicode
 import ./forecast { Verdict }
 import ./plan { Percent, Plan }
 import ./spread { Spread }
-import ./summary { CaseSummary, Comparison, Summary, TypeSummary, is_a_rise }
-import ./what_if { as_described }
+import ./summary { CaseSummary, Comparison, Summary, TeamSummary, TypeSummary, is_a_rise }
 
 pub fn compare(plans: Comparison, worst_case: Bool = false) -> Text {
   claim never panics
@@ -18,16 +17,16 @@ pub fn compare(plans: Comparison, worst_case: Bool = false) -> Text {
 }
 
 fn rise(starting: Summary, best: Summary, worst_case: Bool) -> Text {
-  worst_profits = (starting.worst_profit, best.worst_profit)
-  if worst_case and worst_profits is (some(before), some(after)) and is_a_rise(before, after) {
-    return "Worst profit rises by {money(after - before)}"
+  if not best.has_what_ifs() {
+    return "Profit rises by {money(best.described().profit - starting.described().profit)}"
   }
 
-  if (starting.expected_profit, best.expected_profit) is (some(before), some(after)) {
-    return "Expected profit rises by {money(after - before)}"
+  (before, after) = (starting.outlook, best.outlook)
+  if worst_case and is_a_rise(before.worst, after.worst) {
+    return "Worst profit rises by {money(after.worst - before.worst)}"
   }
 
-  "Profit rises by {money(best.profit - starting.profit)}"
+  "Expected profit rises by {money(after.expected - before.expected)}"
 }
 
 pub fn describe(title: Str, summary: Summary) -> Text {
@@ -36,10 +35,10 @@ pub fn describe(title: Str, summary: Summary) -> Text {
   var sections: List<Text> = [
     "{title}, with base pay of {summary.plan.base_pay.with_commas()}\n",
     tiers_table(summary.plan),
-    types_table(summary.types),
-    totals_table(summary),
+    types_table(summary.described().types),
+    totals_table(summary.described()) + (warning(summary.plan, summary.margin) else ""),
   ]
-  if cases_table(summary) is some(cases) { sections.push(cases) }
+  if summary.has_what_ifs() { sections.push(cases_table(summary)) }
   sections.join("\n")
 }
 
@@ -77,17 +76,16 @@ fn type_row(of: TypeSummary) -> List<Text> {
   row
 }
 
-fn totals_table(summary: Summary) -> Text {
+fn totals_table(team: TeamSummary) -> Text {
   rows: List<List<Text>> = [
-    ["Sales", money(summary.sales)],
-    ["Pay", money(summary.pay)],
-    ["Profit", money(summary.profit)],
+    ["Sales", money(team.sales)],
+    ["Pay", money(team.pay)],
+    ["Profit", money(team.profit)],
   ]
   unicode.format_table(rows, [:left, :right])
-    + "\nSpread of pay: {spread_text(summary.pay_spread)}\n"
-    + "Would coast: {names_with(summary.types, :coasts)}\n"
-    + "Would quit: {names_with(summary.types, :leaves)}\n"
-    + (warning(summary.plan, summary.margin) else "")
+    + "\nSpread of pay: {spread_text(team.pay_spread)}\n"
+    + "Would coast: {names_with(team.types, :coasts)}\n"
+    + "Would quit: {names_with(team.types, :leaves)}\n"
 }
 
 // Only the last tier has no end to the sales that it can lose money on.
@@ -98,20 +96,15 @@ fn warning(plan: Plan, margin: Percent) -> Text? {
     + "more than the margin of {margin}%.\n"
 }
 
-fn cases_table(summary: Summary) -> Text? {
-  (expected, worst) = (try summary.expected_profit, try summary.worst_profit)
-  var rows: List<List<Text>> = [
-    ["What if", "Chance", "Profit", "Would coast", "Would quit"],
-    case_row(as_described, summary.chance, summary.profit, summary.types),
-  ]
-  for case in summary.what_ifs {
-    rows.push(case_row(case.name, case.chance, case.profit, case.types))
-  }
+fn cases_table(summary: Summary) -> Text {
+  var rows: List<List<Text>> = [["What if", "Chance", "Profit", "Would coast", "Would quit"]]
+  for case in summary.cases { rows.push(case_row(case)) }
 
+  worst_name = printf.replace_control_chars(summary.cases[summary.outlook.worst_index].name)
   unicode.format_table(rows, [:left, :right, :right, :left, :left])
-    + "\nExpected profit: {money(expected)}\n"
-    + "Worst profit: {money(worst)} ({printf.replace_control_chars(summary.worst_name)})\n"
-    + summary.what_ifs.filter_map(relief_line).join("")
+    + "\nExpected profit: {money(summary.outlook.expected)}\n"
+    + "Worst profit: {money(summary.outlook.worst)} ({worst_name})\n"
+    + summary.cases.filter_map(relief_line).join("")
 }
 
 fn relief_line(case: CaseSummary) -> Text? {
@@ -121,8 +114,9 @@ fn relief_line(case: CaseSummary) -> Text? {
   "Tiers in {printf.replace_control_chars(case.name)}: {listed}\n"
 }
 
-fn case_row(name: Str, chance: Percent, profit: F64, types: [TypeSummary]) -> List<Text> {
-  [name, "{chance}%", money(profit), names_with(types, :coasts), names_with(types, :leaves)]
+fn case_row(case: CaseSummary) -> List<Text> {
+  (coast, quit) = (names_with(case.team.types, :coasts), names_with(case.team.types, :leaves))
+  [case.name, "{case.chance}%", money(case.team.profit), coast, quit]
 }
 
 fn spread_text(spread: Spread?) -> Text {

@@ -1,8 +1,9 @@
+import ./outlook { Outlook }
 import ./plan { Hundredths, Percent, max_amount }
 import ./samples {
   PlanSample, SellerSample, flat_rate, plan_from, scenario_with, seller_from, textbook_seller,
 }
-import ./scenario { Scenario }
+import ./scenario { Case, Scenario }
 import ./seller { Seller }
 import ./summary { summarize }
 
@@ -31,9 +32,9 @@ test "the tables read back as the summary that they were made from" (
     Seller { ..seller_from(second), name: "Second" },
   ]
   summary = summarize(scenario_with(team), plan_from(plan))
-  text = describe("Plan", summary)
+  (text, described) = (describe("Plan", summary), summary.described())
 
-  for row in summary.types {
+  for row in described.types {
     words = words_after(text, row.name)
     expect words[..2] == [row.verdict.name, "{row.headcount}"]
     expect number(words[7]) == (row.best_worth - F64(row.outside_offer)).floor()
@@ -50,10 +51,10 @@ test "the tables read back as the summary that they were made from" (
     }
   }
 
-  expect shows(words_after(text, "Sales"), [summary.sales])
-  expect shows(words_after(text, "Pay"), [summary.pay])
-  expect shows(words_after(text, "Profit"), [summary.profit])
-  if summary.pay_spread is some(pay) {
+  expect shows(words_after(text, "Sales"), [described.sales])
+  expect shows(words_after(text, "Pay"), [described.pay])
+  expect shows(words_after(text, "Profit"), [described.profit])
+  if described.pay_spread is some(pay) {
     words = words_after(text, "Spread of pay:")
     expect shows([words[1], words[3], words[5]], [F64(pay.p10), F64(pay.median), F64(pay.p90)])
   }
@@ -91,6 +92,13 @@ test "the rise in profit is the best plan's less the starting plan's, even from 
 
 type Cents = Int where -100_000_000_000_000 <= it <= 100_000_000_000_000
 
+fn with_outlook(plan: Plan, expected: F64, worst_cents: Int) -> Summary {
+  var scenario = scenario_with([textbook_seller()])
+  scenario.what_ifs.push(Case { name: "What if", chance: 50, sellers: scenario.sellers })
+  outlook = Outlook { expected, worst: F64(worst_cents) / 100.0, worst_index: 0 }
+  Summary { ..summarize(scenario, plan), outlook }
+}
+
 test "the last line names the worst profit only if that rose by 1.00 or more" (cents: Cents) {
   (gain, line) = each(
     (0, "Expected profit rises by 500."),
@@ -98,13 +106,8 @@ test "the last line names the worst profit only if that rose by 1.00 or more" (c
     (99, "Expected profit rises by 500."),
     (100, "Worst profit rises by 1."),
   )
-  starting = Summary { ..at_rate(5), expected_profit: 2e12, worst_profit: F64(cents) / 100.0 }
-  best = Summary {
-    ..at_rate(10),
-    expected_profit: 2e12 + 500.0,
-    worst_profit: F64(cents + gain) / 100.0,
-  }
-
+  starting = with_outlook(flat_rate(5), expected: 2e12, worst_cents: cents)
+  best = with_outlook(flat_rate(10), expected: 2e12 + 500.0, worst_cents: cents + gain)
   expect compare(Comparison { starting, best }, worst_case: true).ends_with("\n\n{line}\n")
 }
 

@@ -39,22 +39,24 @@ pub proof fn worst_case_never_lowers_the_worst(scenario: Scenario, tuning: Tunin
   require scenario.rules.allows(scenario.plan), tuning.worst_case, not scenario.what_ifs.is_empty()
 
   spec found = summarize(scenario, best_plan(scenario, tuning))
-  claim not is_below(found.worst_profit, summarize(scenario, scenario.plan).worst_profit)
+  claim not (found.outlook.worst < summarize(scenario, scenario.plan).outlook.worst)
 }
 
 fn beats_own_plan(scenario: Scenario, measure: Measure, plan: Plan) -> Bool {
   proved require scenario.rules.allows(scenario.plan), scenario.rules.allows(plan)
 
   (found, own) = (summarize(scenario, plan), summarize(scenario, scenario.plan))
-  if measure is :profit { return is_a_rise(own.profit, found.profit) }
+  if measure is :profit {
+    return is_a_rise(own.described().profit, found.described().profit)
+  }
 
   if measure is :worst_profit {
-    (some(before), some(after)) = (own.worst_profit, found.worst_profit) else return false
+    (before, after) = (own.outlook.worst, found.outlook.worst)
     if not (after >= before) { return false }
     if is_a_rise(before, after) { return true }
   }
 
-  (own.expected_profit, found.expected_profit) is (some(less), some(more)) and is_a_rise(less, more)
+  is_a_rise(own.outlook.expected, found.outlook.expected)
 }
 
 // Whether a plan gains 1.00 or more on the scenario's own, by the measure that was chosen.
@@ -62,29 +64,19 @@ spec fn is_better(scenario: Scenario, worst_case: Bool, plan: Plan) -> Bool {
   if not (scenario.rules.allows(plan) and scenario.rules.allows(scenario.plan)) { return false }
 
   (found, own) = (summarize(scenario, plan), summarize(scenario, scenario.plan))
-  expects_more = exceeds(found.expected_profit, own.expected_profit)
+  expects_more = exceeds(found.outlook.expected, own.outlook.expected)
   if worst_case and not scenario.what_ifs.is_empty() {
-    is_at_least(found.worst_profit, own.worst_profit)
-      and (exceeds(found.worst_profit, own.worst_profit) or expects_more)
+    found.outlook.worst >= own.outlook.worst
+      and (exceeds(found.outlook.worst, own.outlook.worst) or expects_more)
   } else if scenario.what_ifs.any(case => case.chance > 0) {
     expects_more
   } else {
-    exceeds(found.profit, own.profit)
+    exceeds(found.cases[0].team.profit, own.cases[0].team.profit)
   }
 }
 
 // A summary's figures are in whole cents, so this is a gain of 100 cents or more.
-spec fn exceeds(figure: F64?, other: F64?) -> Bool {
-  figure is some(more) and other is some(less) and more - less > 0.995
-}
-
-spec fn is_below(figure: F64?, other: F64?) -> Bool {
-  figure is some(less) and other is some(more) and less < more
-}
-
-spec fn is_at_least(figure: F64?, other: F64?) -> Bool {
-  figure is some(more) and other is some(less) and more >= less
-}
+spec fn exceeds(figure: F64, other: F64) -> Bool { figure - other > 0.995 }
 
 // What the tries of one search share.
 data Search {

@@ -250,9 +250,8 @@ fn with_what_ifs(
 // The worst or the expected profit, as it's reported.
 fn measured(scenario: Scenario, plan: Plan, worst_case: Bool) -> F64 {
   if scenario.rules.breach(plan) is some(breach) { panic("the plan {breach.message}") }
-  summary = summarize(scenario, plan)
-  figure = if worst_case { summary.worst_profit } else { summary.expected_profit }
-  figure else panic("the scenario has what-ifs")
+  outlook = summarize(scenario, plan).outlook
+  if worst_case { outlook.worst } else { outlook.expected }
 }
 
 test "what-ifs that have no chance don't change the plan that's found" {

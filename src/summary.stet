@@ -1,5 +1,4 @@
 // All that's reported about one plan, with amounts rounded to cents.
-import json { Json }
 import ./forecast {
   Response, Verdict, forecast, in_percent, leaves, sales_at_best_effort, those_who_stay,
 }
@@ -10,7 +9,6 @@ import ./relief { relieved }
 import ./scenario { Case, Scenario }
 import ./seller { Seller }
 import ./spread { Group, Spread, pay_spread }
-import ./what_if { as_described }
 
 // The amounts are for one person.
 pub data TypeSummary {
@@ -25,49 +23,38 @@ pub data TypeSummary {
   outside_offer: Int,
 }
 
-pub data Summary {
-  plan: Plan,
-  margin: Percent = 100,  // JSON leaves this out, so it needs a default.
+// How one team does under one plan.
+pub data TeamSummary {
   profit: F64,
   sales: F64,
   pay: F64,
   pay_spread: Spread?,  // Among those who stay.
   types: List<TypeSummary>,
-
-  // The rest are only for a scenario that has what-ifs. The figures above are then as described.
-  chance: Percent = 100,
-  what_ifs: List<CaseSummary> = [],
-  expected_profit: F64? = none,
-  worst_profit: F64? = none,
-  worst_name: Text = as_described,
 }
 
 pub data CaseSummary {
   name: Text,
   chance: Percent,
   plan: Plan?,  // The plan with its thresholds lowered, if the case has relief.
-  profit: F64,
-  sales: F64,
-  pay: F64,
-  pay_spread: Spread?,
-  types: List<TypeSummary>,
+  team: TeamSummary,
 }
+
+pub data Summary {
+  plan: Plan,
+  margin: Percent,
+  cases: List<CaseSummary>,  // The team as described, and then each what-if.
+  outlook: Outlook,
+} where outlook.worst_index < cases.size
+
+pub fn Summary.described(self) -> read TeamSummary { @cases[0].team }
+
+pub fn Summary.has_what_ifs(self) -> Bool { @cases.size > 1 }
 
 pub data Comparison { starting: Summary, best: Summary }
 
 // Whether one of a summary's figures is 1.00 or more above another. They're whole cents that a
 // float only comes close to, so the line is drawn between 99 cents and 100.
 pub fn is_a_rise(before: F64, after: F64) -> Bool { after - before > 0.995 }
-
-pub Summary is Json {
-  omits_defaults = true
-  skip margin
-  skip chance
-  skip worst_name
-}
-
-pub CaseSummary is Json { chance as "chance_percent" }
-pub Comparison is Json
 
 spec fn TypeSummary.shows(self, seller: Seller, response: Response) -> Bool {
   (@name, @headcount, @outside_offer) == (seller.name, seller.headcount, seller.outside_offer)
@@ -94,38 +81,21 @@ spec fn TypeSummary.counts_only_if_staying(self, seller: Seller, plan: Plan) -> 
   }
 }
 
-spec fn Summary.has_figures(
-  self,
-  profit: F64,
-  sales: F64,
-  pay: F64,
-  spread: Spread?,
-  types: [TypeSummary],
-) -> Bool {
-  identical((@profit, @sales, @pay), (profit, sales, pay))
-    and @pay_spread == spread
-    and identical(@types[..], types)
-}
-
 // Whether these are the figures of a scenario that has the case's types and thresholds written in.
 spec fn CaseSummary.shows(self, scenario: Scenario, plan: Plan, case: Case) -> Bool {
   lowered = relieved(plan, case.relief, scenario.rules)
   (@name, @chance) == (case.name, case.chance)
     and (if case.relief > 0 { @plan == lowered } else { @plan is none })
     and scenario.rules.allows(lowered)
-    and summarize_team(scenario.with_team(case.sellers), lowered)
-      .has_figures(@profit, @sales, @pay, @pay_spread, @types)
+    and identical(@team, summarize_team(scenario.with_team(case.sellers), lowered))
 }
 
 // The worst profit is the least of any case, and the expected one is between that and the most.
 spec fn Summary.sums_up_its_cases(self) -> Bool {
-  worst = @worst_profit else return false
-  expected = @expected_profit else return false
-  (identical(worst, @profit) or any case in @what_ifs { identical(worst, case.profit) })
-    and not (@profit < worst)
-    and (every case in @what_ifs { not (case.profit < worst) })
-    and not (expected < worst)
-    and (not (expected > @profit) or any case in @what_ifs { not (expected > case.profit) })
+  (any case in @cases { identical(@outlook.worst, case.team.profit) })
+    and (every case in @cases { not (case.team.profit < @outlook.worst) })
+    and not (@outlook.expected < @outlook.worst)
+    and any case in @cases { not (@outlook.expected > case.team.profit) }
 }
 
 pub fn summarize(scenario: Scenario, plan: Plan) -> Summary {
@@ -135,34 +105,17 @@ pub fn summarize(scenario: Scenario, plan: Plan) -> Summary {
   claim terminates
   claim never panics except ["deep recursion"]
 
+  claim result.plan == plan and result.margin == scenario.margin
+  claim result.cases.size == 1 + scenario.what_ifs.size
+
   // What-ifs change nothing that's reported as described.
-  spec alone = summarize_team(scenario, plan)
-  claim result.plan == plan
-    and result.has_figures(alone.profit, alone.sales, alone.pay, alone.pay_spread, alone.types)
-  claim if scenario.what_ifs.is_empty() { identical(result, alone) }
+  claim identical(result.cases[0].team, summarize_team(scenario, plan))
+  claim every i, case in scenario.what_ifs { result.cases[i + 1].shows(scenario, plan, case) }
+  claim result.sums_up_its_cases()
 
-  claim result.what_ifs.size == scenario.what_ifs.size
-  claim every i, row in result.what_ifs { row.shows(scenario, plan, scenario.what_ifs[i]) }
-  claim if not scenario.what_ifs.is_empty() { result.sums_up_its_cases() }
-
-  described = summarize_team(scenario, plan)
-  if scenario.what_ifs.is_empty() { return described }
-
-  chance = scenario.described_chance()
-  what_ifs = scenario.what_ifs.map(case => summarize_case(scenario, plan, case))
-  var prospects: List<Prospect> = [Prospect { chance, profit: described.profit }]
-  prospects.append(what_ifs.map(case => Prospect { chance: case.chance, profit: case.profit }))
-
-  Outlook { expected, worst, worst_index } = outlook(prospects)
-  worst_name: Text = if worst_index == 0 { as_described } else { what_ifs[worst_index - 1].name }
-  Summary {
-    ..described,
-    chance,
-    what_ifs,
-    expected_profit: expected,
-    worst_profit: worst,
-    worst_name,
-  }
+  cases = scenario.cases().map(case => summarize_case(scenario, plan, case))
+  prospects = cases.map(case => Prospect { chance: case.chance, profit: case.team.profit })
+  Summary { plan, margin: scenario.margin, outlook: outlook(prospects), cases }
 }
 
 // Whatever is changed in the other what-ifs, such as their relief, a case's figures stay the same.
@@ -172,11 +125,10 @@ pub proof fn cases_are_independent(scenario: Scenario, other: Scenario, plan: Pl
 
   spec before = summarize(scenario, plan)
   spec after = summarize(other, plan)
-  claim after.plan == before.plan
-    and after.has_figures(before.profit, before.sales, before.pay, before.pay_spread, before.types)
+  claim after.plan == before.plan and identical(after.cases[0].team, before.cases[0].team)
   claim every i, case in scenario.what_ifs {
     if i < other.what_ifs.size and identical(case, other.what_ifs[i]) {
-      identical(after.what_ifs[i], before.what_ifs[i])
+      identical(after.cases[i + 1], before.cases[i + 1])
     }
   }
 }
@@ -187,21 +139,16 @@ fn summarize_case(scenario: Scenario, plan: Plan, case: Case) -> CaseSummary {
   claim result.shows(scenario, plan, case)
 
   lowered = relieved(plan, case.relief, scenario.rules)
-  team = summarize_team(scenario.with_team(case.sellers), lowered)
   CaseSummary {
     name: case.name,
     chance: case.chance,
     plan: if case.relief > 0 { lowered } else { none },
-    profit: team.profit,
-    sales: team.sales,
-    pay: team.pay,
-    pay_spread: team.pay_spread,
-    types: team.types,
+    team: summarize_team(scenario.with_team(case.sellers), lowered),
   }
 }
 
 // Leaves out the what-ifs.
-fn summarize_team(scenario: Scenario, plan: Plan) -> Summary {
+fn summarize_team(scenario: Scenario, plan: Plan) -> TeamSummary {
   proved require scenario.rules.allows(plan)
 
   claim terminates
@@ -209,7 +156,7 @@ fn summarize_team(scenario: Scenario, plan: Plan) -> Summary {
 
   spec expected = forecast(scenario, plan)
   spec curve = Curve.of(plan)
-  claim result.plan == plan and result.types.size == scenario.sellers.size
+  claim result.types.size == scenario.sellers.size
   claim identical(result.sales, expected.sales.round_to(2))
   claim identical(result.pay, expected.pay.round_to(2))
   claim identical(result.profit, expected.profit.round_to(2))
@@ -237,9 +184,7 @@ fn summarize_team(scenario: Scenario, plan: Plan) -> Summary {
     types.push(summarize_type(plan, seller, response))
   }
 
-  Summary {
-    plan,
-    margin: scenario.margin,
+  TeamSummary {
     profit: team.profit.round_to(2),
     sales: team.sales.round_to(2),
     pay: team.pay.round_to(2),

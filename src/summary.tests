@@ -14,7 +14,7 @@ test "a type that leaves changes nothing in the summary but its own row" (
   sellers.insert(position, Seller { ..seller_from(gone), outside_offer: 10_000_000 })
 
   var with_leaver = summarize(scenario_with(sellers), plan)
-  row = with_leaver.types.remove(position)
+  row = with_leaver.cases[0].team.types.remove(position)
   expect with_leaver == without
   expect row.verdict == :leaves and row.pay_spread is none
   expect (row.effort_percent, row.mean_sales, row.mean_pay) == (0.0, 0.0, 0.0)
@@ -25,7 +25,8 @@ test "the totals are the sum of the rows, and the team's spread lies among their
   first: SellerSample,
   second: SellerSample,
 ) {
-  summary = summarize(scenario_with([seller_from(first), seller_from(second)]), plan_from(sample))
+  scenario = scenario_with([seller_from(first), seller_from(second)])
+  summary = copy summarize(scenario, plan_from(sample)).described()
 
   // Up to 202 people's amounts are each rounded by half a cent.
   expect summary.sales.is_near(summary.types.sum(row => F64(row.headcount) * row.mean_sales), 1.1)
