@@ -12,7 +12,7 @@ fn flat_rates_only(seller: Seller) -> Scenario {
 }
 
 fn climb_from(scenario: Scenario, plan: Plan) -> Candidate {
-  objective = Objective(scenario)
+  objective = Objective(scenario, :profit)
   climb(objective, assess(objective, sketch_of(plan)))
 }
 

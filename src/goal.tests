@@ -6,7 +6,7 @@ import ./scenario { Case }
 
 // For the whole margin of 25%, the textbook type would give full effort, which creates 210,000.
 fn goals_at(plan: Plan, take sellers: List<Seller>) -> List<Int> {
-  aims(Objective(scenario_with(sellers)), plan, 4)
+  aims(Objective(scenario_with(sellers), :profit), plan, 4)
     .flat_map(aim => aim.goals.map(goal => goal.seller_index))
 }
 
@@ -47,7 +47,7 @@ test "a type that a what-if loses is aimed at there, then in every case that it 
     what_ifs: offered.map(sellers => Case { name: "Poaching", chance: 10, sellers }),
   }
 
-  expect aims(Objective(scenario), flat_rate(10), 4).map(aim_text)
+  expect aims(Objective(scenario, :expected_profit), flat_rate(10), 4).map(aim_text)
     == ["1 of 1:1", "2 of 0:1 1:1", "5 of 0:0 0:1 1:0 1:1 2:0"]
 }
 
@@ -64,6 +64,6 @@ test "a type's missed goals share its aims, and don't crowd out another type's" 
     scenario.what_ifs.push(Case { name: "What if", chance: 1, sellers })
   }
 
-  expect aims(Objective(scenario), flat_rate(10), 4).map(aim_text).first_items(3)
+  expect aims(Objective(scenario, :expected_profit), flat_rate(10), 4).map(aim_text).first_items(3)
     == ["1 of 0:0 1:0", "1 of 2:0 3:0 4:0", "1 of 4:1"]
 }

@@ -5,6 +5,7 @@ import cli
 import io
 import system
 import ./json_report
+import ./measure { measure_for }
 import ./report
 import ./scenario { Invalid, Scenario, parse }
 import ./search { Tuning, best_plan }
@@ -74,7 +75,7 @@ fn search(scenario: Scenario, tuning: Tuning, as_json: Bool) -> Text {
     == if as_json {
       json_report.compare(expected)
     } else {
-      report.compare(expected, tuning.worst_case)
+      report.compare(expected, measure_for(scenario, tuning.worst_case))
     }
 
   plans = Comparison {
@@ -82,7 +83,8 @@ fn search(scenario: Scenario, tuning: Tuning, as_json: Bool) -> Text {
     best: summarize(scenario, best_plan(scenario, tuning)),
   }
 
-  if as_json { json_report.compare(plans) } else { report.compare(plans, tuning.worst_case) }
+  measure = measure_for(scenario, tuning.worst_case)
+  if as_json { json_report.compare(plans) } else { report.compare(plans, measure) }
 }
 
 fn main() -> u8 {

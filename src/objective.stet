@@ -1,13 +1,12 @@
 // What a search is looking for, and how well a plan does by that.
 import ./forecast { Forecast, forecast_team }
+import ./measure { Measure }
 import ./outcomes { Sales }
 import ./outlook { Prospect, outlook }
 import ./plan { Plan }
 import ./relief { relieved }
 import ./rules { Sketch }
 import ./scenario { Case, Scenario }
-
-pub type Measure = profit | expected_profit | worst_profit
 
 pub data Objective {
   measure: Measure,
@@ -27,24 +26,13 @@ fn reaches(case: Case) -> List<Sales> {
   })
 }
 
-pub fn Objective.new(scenario: Scenario, worst_case: Bool = false) -> Objective {
-  claim identical(result.scenario, scenario)
-  claim (result.measure is :worst_profit) == (worst_case and not scenario.what_ifs.is_empty())
-  claim (result.measure is :expected_profit)
-    == (not worst_case and scenario.what_ifs.any(case => case.chance > 0))
+pub fn Objective.new(scenario: Scenario, measure: Measure) -> Objective {
+  claim identical(result.scenario, scenario) and result.measure == measure
 
   // The team as described counts even if the what-ifs leave it no chance.
   var cases = List<Case>()
   for i, case in scenario.cases() {
-    if i == 0 or worst_case or case.chance > 0 { cases.push(case) }
-  }
-
-  measure: Measure = if cases.size == 1 {
-    :profit
-  } else if worst_case {
-    :worst_profit
-  } else {
-    :expected_profit
+    if i == 0 or measure is :worst_profit or case.chance > 0 { cases.push(case) }
   }
 
   Objective { measure, scenario, reaches: cases.flat_map(reaches), cases }

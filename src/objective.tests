@@ -28,9 +28,9 @@ test "a plan is judged by the figures that its report shows" (
 
   plan = plan_from(sample)
   reported = summarize(scenario, plan).outlook
-  expect reported.expected == Objective(scenario).judge(plan).profit
+  expect reported.expected == Objective(scenario, :expected_profit).judge(plan).profit
 
-  objective = Objective(scenario, worst_case: true)
+  objective = Objective(scenario, :worst_profit)
   cautious = objective.judge(plan)
   expect reported.worst == cautious.worst and reported.expected == cautious.profit
 

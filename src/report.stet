@@ -2,31 +2,29 @@
 import printf
 import unicode
 import ./forecast { Verdict }
+import ./measure { Measure, Rise }
 import ./plan { Percent, Plan }
 import ./spread { Spread }
-import ./summary { CaseSummary, Comparison, Summary, TeamSummary, TypeSummary, is_a_rise }
+import ./summary { CaseSummary, Comparison, Summary, TeamSummary, TypeSummary }
 
-pub fn compare(plans: Comparison, worst_case: Bool = false) -> Text {
+pub fn compare(plans: Comparison, measure: Measure) -> Text {
   claim never panics
 
   starting = describe("Starting plan", plans.starting)
-  if plans.best.plan == plans.starting.plan { return "{starting}\nNo better plan was found.\n" }
-
+  rise = measure.rise(plans) else return "{starting}\nNo better plan was found.\n"
   best = describe("Best plan found", plans.best)
-  "{starting}\n\n{best}\n{rise(plans.starting, plans.best, worst_case)}.\n"
+  "{starting}\n\n{best}\n{rise_line(rise, plans.best)}"
 }
 
-fn rise(starting: Summary, best: Summary, worst_case: Bool) -> Text {
-  if not best.has_what_ifs() {
-    return "Profit rises by {money(best.described().profit - starting.described().profit)}"
+fn rise_line(rise: Rise, best: Summary) -> Text {
+  figure = match rise.figure {
+    // If no what-if has a chance, the profit as described is the expected profit.
+    :profit => if best.has_what_ifs() { "Expected profit" } else { "Profit" }
+    :expected_profit => "Expected profit"
+    :worst_profit => "Worst profit"
   }
 
-  (before, after) = (starting.outlook, best.outlook)
-  if worst_case and is_a_rise(before.worst, after.worst) {
-    return "Worst profit rises by {money(after.worst - before.worst)}"
-  }
-
-  "Expected profit rises by {money(after.expected - before.expected)}"
+  "{figure} rises by {money(rise.amount)}.\n"
 }
 
 pub fn describe(title: Str, summary: Summary) -> Text {

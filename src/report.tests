@@ -84,9 +84,9 @@ fn at_rate(rate: Percent) -> Summary {
 
 test "the rise in profit is the best plan's less the starting plan's, even from a loss" {
   // At 5%, 10% and 30%, the profit is 90,000, 120,000 and -80,000.
-  expect compare(Comparison { starting: at_rate(5), best: at_rate(10) })
+  expect compare(Comparison { starting: at_rate(5), best: at_rate(10) }, :profit)
     .ends_with("\n\nProfit rises by 30,000.\n")
-  expect compare(Comparison { starting: at_rate(30), best: at_rate(10) })
+  expect compare(Comparison { starting: at_rate(30), best: at_rate(10) }, :profit)
     .ends_with("\n\nProfit rises by 200,000.\n")
 }
 
@@ -108,7 +108,7 @@ test "the last line names the worst profit only if that rose by 1.00 or more" (c
   )
   starting = with_outlook(flat_rate(5), expected: 2e12, worst_cents: cents)
   best = with_outlook(flat_rate(10), expected: 2e12 + 500.0, worst_cents: cents + gain)
-  expect compare(Comparison { starting, best }, worst_case: true).ends_with("\n\n{line}\n")
+  expect compare(Comparison { starting, best }, :worst_profit).ends_with("\n\n{line}\n")
 }
 
 test money {

@@ -5,11 +5,12 @@ import random { Rng }
 import ./climb { assess, climb, without_one_tier }
 import ./evolve { evolve }
 import ./goal { Aim, aims }
-import ./objective { Candidate, Measure, Objective, lowest_tied }
+import ./measure { measure_for }
+import ./objective { Candidate, Objective, lowest_tied }
 import ./plan { Plan }
 import ./rules { Sketch, sketch_of }
 import ./scenario { Scenario }
-import ./summary { is_a_rise, summarize }
+import ./summary { Comparison, summarize }
 
 pub type Tries = Int where 1 <= it <= 1_000_000
 
@@ -30,9 +31,15 @@ pub fn best_plan(scenario: Scenario, tuning: Tuning) -> Plan {
   claim scenario.rules.allows(result) and result.base_pay == scenario.plan.base_pay
   claim result == scenario.plan or is_better(scenario, tuning.worst_case, result)
 
-  objective = Objective(scenario, tuning.worst_case)
-  found = scenario.rules.fit(scenario.plan.base_pay, propose(objective, scenario.plan, tuning))
-  if beats_own_plan(scenario, objective.measure, found) { found } else { scenario.plan }
+  measure = measure_for(scenario, tuning.worst_case)
+  sketches = propose(Objective(scenario, measure), scenario.plan, tuning)
+  found = scenario.rules.fit(scenario.plan.base_pay, sketches)
+  plans = Comparison {
+    starting: summarize(scenario, scenario.plan),
+    best: summarize(scenario, found),
+  }
+
+  if measure.rise(plans) is none { scenario.plan } else { found }
 }
 
 pub proof fn worst_case_never_lowers_the_worst(scenario: Scenario, tuning: Tuning) {
@@ -40,23 +47,6 @@ pub proof fn worst_case_never_lowers_the_worst(scenario: Scenario, tuning: Tunin
 
   spec found = summarize(scenario, best_plan(scenario, tuning))
   claim not (found.outlook.worst < summarize(scenario, scenario.plan).outlook.worst)
-}
-
-fn beats_own_plan(scenario: Scenario, measure: Measure, plan: Plan) -> Bool {
-  proved require scenario.rules.allows(scenario.plan), scenario.rules.allows(plan)
-
-  (found, own) = (summarize(scenario, plan), summarize(scenario, scenario.plan))
-  if measure is :profit {
-    return is_a_rise(own.described().profit, found.described().profit)
-  }
-
-  if measure is :worst_profit {
-    (before, after) = (own.outlook.worst, found.outlook.worst)
-    if not (after >= before) { return false }
-    if is_a_rise(before, after) { return true }
-  }
-
-  is_a_rise(own.outlook.expected, found.outlook.expected)
 }
 
 // Whether a plan gains 1.00 or more on the scenario's own, by the measure that was chosen.

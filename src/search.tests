@@ -43,7 +43,7 @@ test "the search ends when more tiers stop helping, however many are allowed" {
 }
 
 test "tiers that earn nothing are dropped, and one that does is kept" {
-  objective = Objective(scenario_with([textbook_seller()]))
+  objective = Objective(scenario_with([textbook_seller()]), :profit)
   sketches = [
     Sketch { threshold: 0.0, rate: 10.0 },
     Sketch { threshold: 2e6, rate: 70.0 },
@@ -53,7 +53,8 @@ test "tiers that earn nothing are dropped, and one that does is kept" {
 }
 
 test "a plan with no more tiers needn't gain 0.01% on the one that the tries start from" {
-  objective = Objective(with_rules(scenario_with([textbook_seller()]), Rules { max_tiers: 1 }))
+  scenario = with_rules(scenario_with([textbook_seller()]), Rules { max_tiers: 1 })
+  objective = Objective(scenario, :profit)
   start = assess(objective, [Sketch { threshold: 599_850.0, rate: 10.0 }])
   expect start.profit.is_near(179_985.0, 0.01)
 

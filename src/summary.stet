@@ -52,10 +52,6 @@ pub fn Summary.has_what_ifs(self) -> Bool { @cases.size > 1 }
 
 pub data Comparison { starting: Summary, best: Summary }
 
-// Whether one of a summary's figures is 1.00 or more above another. They're whole cents that a
-// float only comes close to, so the line is drawn between 99 cents and 100.
-pub fn is_a_rise(before: F64, after: F64) -> Bool { after - before > 0.995 }
-
 spec fn TypeSummary.shows(self, seller: Seller, response: Response) -> Bool {
   (@name, @headcount, @outside_offer) == (seller.name, seller.headcount, seller.outside_offer)
     and @verdict == response.verdict

@@ -187,6 +187,18 @@ test "the last line is about the expected profit, unless --worst-case was given"
   })
 }
 
+test "the last line is about the expected profit, even if no what-if has a chance" with scenarios {
+  scenario = at_flat_rate(5).with_what_ifs([what_if("Boom", none, ChangeInput { sales: 10 })])
+  with_tool(() => {
+    expect_search(
+      scenario,
+      "",
+      both_reports(scenario, [(0, 10)]),
+      "Expected profit rises by 120,000.",
+    )
+  })
+}
+
 test "both searches judge a plan with its relief, and list both plans' tiers" with scenarios {
   slow_sales = ChangeInput { sales: -20 }
   (options, bad_year, best_rate, starting_end, best_end, rise) = each(
