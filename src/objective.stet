@@ -68,12 +68,6 @@ fn is_a_gain(before: F64, after: F64, share: F64) -> Bool {
   after > before and after > before + max(0.01, share * before.abs())
 }
 
-// The lowest worst profit that's tied with the highest: 0.01% less, in whole cents.
-pub fn lowest_tied(highest: F64) -> F64 {
-  cents = (highest * 100.0).round()
-  (cents - (cents.abs() / 10_000.0).floor()) / 100.0
-}
-
 pub fn Objective.fit(self, sketches: [Sketch]) -> Plan {
   @scenario.rules.fit(@scenario.plan.base_pay, sketches)
 }

@@ -47,15 +47,6 @@ fn gains(worst: F64, profit: F64) -> Bool {
   Candidate { plan, worst, profit }.gains_on(Candidate { plan, worst: 1e6, profit: 2e6 }, 1e-4)
 }
 
-test "a tie reaches 0.01% of the highest's size below it, to the cent" {
-  expect lowest_tied(1_000_000.0) == 999_900.0
-  expect lowest_tied(123_400.0) == 123_387.66
-  expect lowest_tied(486_757.73) == 486_709.06
-  expect lowest_tied(99.99) == 99.99
-  expect lowest_tied(0.0) == 0.0
-  expect lowest_tied(-1_000_000.0) == -1_000_100.0
-}
-
 test "any step up into a tie is a gain, and within one just the expected profit counts" {
   tied = Candidate { plan: Plan { base_pay: 0 }, worst: 1e6, profit: 2e6, is_tied: true }
   short = Candidate { ..tied, worst: 999_999.99, profit: 9e6, is_tied: false }

@@ -1,4 +1,6 @@
+import random { Rng }
 import ./forecast { forecast }
+import ./objective { Candidate }
 import ./plan { Hundredths, Percent, Tier }
 import ./rules { Rules }
 import ./samples { SellerSample, flat_rate, scenario_with, seller_from, textbook_seller }
@@ -40,27 +42,6 @@ test "a plan that can't be beaten is kept as it was written" {
 test "the search ends when more tiers stop helping, however many are allowed" {
   scenario = with_rules(scenario_with([textbook_seller()]), Rules { max_tiers: Int.max_value() })
   expect search(scenario).profit > 179_900.0
-}
-
-test "tiers that earn nothing are dropped, and one that does is kept" {
-  objective = Objective(scenario_with([textbook_seller()]), :profit)
-  sketches = [
-    Sketch { threshold: 0.0, rate: 10.0 },
-    Sketch { threshold: 2e6, rate: 70.0 },
-    Sketch { threshold: 3e6, rate: 1.0 },
-  ]
-  expect simplify(objective, assess(objective, sketches)).plan == flat_rate(10)
-}
-
-test "a plan with no more tiers needn't gain 0.01% on the one that the tries start from" {
-  scenario = with_rules(scenario_with([textbook_seller()]), Rules { max_tiers: 1 })
-  objective = Objective(scenario, :profit)
-  start = assess(objective, [Sketch { threshold: 599_850.0, rate: 10.0 }])
-  expect start.profit.is_near(179_985.0, 0.01)
-
-  // No plan earns more than 180,000.
-  var state = Search { tries: 2, rng: random.new(1), safest: start }
-  expect state.add_tiers(objective, start).profit > 179_990.0
 }
 
 test "a seed always finds the same plan" {

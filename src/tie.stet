@@ -1,0 +1,35 @@
+// With --worst-case, chooses among the plans whose worst profits are as good as equal.
+import ./objective { Candidate, Objective }
+import ./plan { Plan }
+import ./tries { Search, best_of }
+
+// The lowest worst profit that's tied with the highest: 0.01% less, in whole cents.
+fn lowest_tied(highest: F64) -> F64 {
+  cents = (highest * 100.0).round()
+  (cents - (cents.abs() / 10_000.0).floor()) / 100.0
+}
+
+// Searches again among the plans that are tied with the safest. That may turn up a worst profit so
+// much higher that the tie has to be broken anew.
+pub fn break_tie(edit search: Search, objective: Objective, own: Plan, take so_far: Plan) -> Plan {
+  var plan = so_far
+  loop {
+    decreases u64.max_value() - (search.safest.worst + 0.0).ordered_bits()
+
+    highest = search.safest.worst
+    best = best_tied(edit search, objective, own, plan)
+    plan = best.plan
+    if not (search.safest.worst > highest and best.worst < lowest_tied(search.safest.worst)) {
+      return plan
+    }
+  }
+}
+
+// Looks for the highest expected profit, with a worst that's tied and no lower than `own` has.
+fn best_tied(edit search: Search, objective: Objective, own: Plan, so_far: Plan) -> Candidate {
+  least = max(lowest_tied(search.safest.worst), objective.judge(own).worst)
+  tied = Objective { ..objective, tied_from: least }
+  starts: List<Plan> = [so_far, search.safest.plan, own]
+  start = best_of(starts.map(plan => search.improve(tied, plan)))
+  best_of([search.add_tiers(tied, start), tied.judge(own)])
+}

@@ -1,0 +1,102 @@
+// Runs a search's tries for each number of tiers, and keeps the tiers that are worth having.
+import parallel
+import random { Rng }
+import ./climb { assess, climb, without_one_tier }
+import ./evolve { evolve }
+import ./goal { Aim, aims }
+import ./objective { Candidate, Objective }
+import ./plan { Plan }
+import ./rules { Sketch, sketch_of }
+
+pub type Tries = Int where 1 <= it <= 1_000_000
+
+// What the tries of one search share.
+pub type Search {
+  tries: Tries,
+  rng: Rng,
+  pub readonly safest: Candidate,  // The plan with the highest worst profit so far.
+}
+
+pub fn Search.new(tries: Tries, seed: Int, take start: Candidate) -> Search {
+  Search { tries, rng: random.new(seed), safest: start }
+}
+
+fn Search.remember(edit self, found: Candidate) {
+  if found.worst > @safest.worst { @safest = found }
+}
+
+pub fn Search.improve(edit self, objective: Objective, plan: Plan) -> Candidate {
+  top = climb(objective, assess(objective, sketch_of(plan)))
+  @remember(top)
+  simplify(objective, top)
+}
+
+// Tries as many tiers as `start` has, and then allows one more at a time, until two in a row add
+// nothing worthwhile.
+pub fn Search.add_tiers(edit self, objective: Objective, take start: Candidate) -> Candidate {
+  var best = start, misses = 0
+  for fewer in max(best.plan.tiers.size - 1, 0)..objective.scenario.rules.max_tiers {
+    found = @best_of_tries(objective, fewer + 1, best.plan)
+    allows_more = fewer >= best.plan.tiers.size
+    is_a_gain = if allows_more { is_worthwhile(found, best) } else { found.rank() > best.rank() }
+    if is_a_gain { (best, misses) = (found, 0) } else if allows_more { misses += 1 }
+
+    if misses == 2 { break }
+  }
+
+  best
+}
+
+// Under uncertain sales another tier nearly always gains something, but a plan that's harder to
+// explain should earn at least 0.01% more.
+fn is_worthwhile(longer: Candidate, shorter: Candidate) -> Bool { longer.gains_on(shorter, 1e-4) }
+
+// Drops tiers that aren't worthwhile, such as one that nobody reaches.
+fn simplify(objective: Objective, take start: Candidate) -> Candidate {
+  var current = start
+  loop {
+    decreases current.plan.tiers.size
+
+    var as_good = without_one_tier(objective, current.plan)
+    as_good.retain(shorter => not is_worthwhile(current, shorter))
+    current = as_good.max_by(shorter => shorter.rank()) else return current
+  }
+}
+
+// Half of the tries build on the best plan so far, and half start afresh. If the best of them gets
+// too little from some types, half as many again are shared out among those types' goals.
+// With several cases there may be more aims than that, and then each gets a try.
+fn Search.best_of_tries(
+  edit self,
+  objective: Objective,
+  tier_count: Int,
+  so_far: Plan,
+) -> Candidate {
+  require tier_count >= 1
+
+  (seed, tries) = (@rng.next(), @tries)
+  var found = parallel.filled_by(tries, index => {
+    var stream = random.stream(seed, index)
+    known = if index % 2 == 0 { sketch_of(so_far) } else { List<Sketch>() }
+    climb(objective, evolve(objective, tier_count, known, Aim {}, edit stream))
+  })
+
+  targets = aims(objective, best_of(found).plan, tries.ceil_div(2))
+  if not targets.is_empty() {
+    found.append(parallel.filled_by(max(tries.ceil_div(2), targets.size), index => {
+      var stream = random.stream(seed, tries + index)
+      aim = targets[index % targets.size]
+      climb(objective, evolve(objective, tier_count, sketch_of(so_far), aim, edit stream))
+    }))
+  }
+
+  for candidate in found { @remember(candidate) }
+
+  simplify(objective, best_of(found))
+}
+
+pub fn best_of(found: [Candidate]) -> Candidate {
+  require not found.is_empty()
+
+  found.max_by(candidate => candidate.rank()) else panic("there's at least one try")
+}
