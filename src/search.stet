@@ -66,7 +66,7 @@ spec fn exceeds(figure: F64, other: F64) -> Bool { figure - other > 0.995 }
 
 fn propose(objective: Objective, start: Plan, tuning: Tuning) -> List<Sketch> {
   var search = Search(tuning.tries, tuning.seed, objective.judge(start))
-  fresh = search.add_tiers(objective, assess(objective, []))
+  fresh = search.add_tiers(objective, assess(objective, []), tiers_tried: 0)
   best = best_of([fresh, search.improve(objective, start)])
   if objective.measure is not :worst_profit { return sketch_of(best.plan) }
   sketch_of(break_tie(edit search, objective, start, best.plan))

@@ -31,5 +31,7 @@ fn best_tied(edit search: Search, objective: Objective, own: Plan, so_far: Plan)
   tied = Objective { ..objective, tied_from: least }
   starts: List<Plan> = [so_far, search.safest.plan, own]
   start = best_of(starts.map(plan => search.improve(tied, plan)))
-  best_of([search.add_tiers(tied, start), tied.judge(own)])
+  redone = search.redo_tiers(tied, start)
+  found = search.add_tiers(tied, redone, tiers_tried: start.plan.tiers.size)
+  best_of([found, tied.judge(own)])
 }

@@ -31,17 +31,32 @@ pub fn Search.improve(edit self, objective: Objective, plan: Plan) -> Candidate 
   simplify(objective, top)
 }
 
-// Tries as many tiers as `start` has, and then allows one more at a time, until two in a row add
-// nothing worthwhile.
-pub fn Search.add_tiers(edit self, objective: Objective, take start: Candidate) -> Candidate {
-  var best = start, misses = 0
-  for fewer in max(best.plan.tiers.size - 1, 0)..objective.scenario.rules.max_tiers {
-    found = @best_of_tries(objective, fewer + 1, best.plan)
-    allows_more = fewer >= best.plan.tiers.size
-    is_a_gain = if allows_more { is_worthwhile(found, best) } else { found.rank() > best.rank() }
-    if is_a_gain { (best, misses) = (found, 0) } else if allows_more { misses += 1 }
+// Looks for a better plan with no more tiers than `start` has. That's no harder to explain, so any
+// gain will do.
+pub fn Search.redo_tiers(edit self, objective: Objective, take start: Candidate) -> Candidate {
+  if start.plan.tiers.is_empty() { return start }
+  found = @best_of_tries(objective, start.plan.tiers.size, start.plan)
+  best_of([start, found])
+}
 
-    if misses == 2 { break }
+// Goes on from `tiers_tried`, and allows one more tier at a time, until two in a row aren't worth
+// it.
+pub fn Search.add_tiers(
+  edit self,
+  objective: Objective,
+  take start: Candidate,
+  tiers_tried: Size,
+) -> Candidate {
+  var best = start, failures_in_a_row = 0
+  for tier_count in tiers_tried + 1..=objective.scenario.rules.max_tiers {
+    found = @best_of_tries(objective, tier_count, best.plan)
+    if earns_its_extra_tiers(found, best) {
+      (best, failures_in_a_row) = (found, 0)
+    } else {
+      failures_in_a_row += 1
+    }
+
+    if failures_in_a_row == 2 { break }
   }
 
   best
@@ -49,16 +64,18 @@ pub fn Search.add_tiers(edit self, objective: Objective, take start: Candidate) 
 
 // Under uncertain sales another tier nearly always gains something, but a plan that's harder to
 // explain should earn at least 0.01% more.
-fn is_worthwhile(longer: Candidate, shorter: Candidate) -> Bool { longer.gains_on(shorter, 1e-4) }
+fn earns_its_extra_tiers(longer: Candidate, shorter: Candidate) -> Bool {
+  longer.gains_on(shorter, 1e-4)
+}
 
-// Drops tiers that aren't worthwhile, such as one that nobody reaches.
+// Drops tiers that don't earn their place, such as one that nobody reaches.
 fn simplify(objective: Objective, take start: Candidate) -> Candidate {
   var current = start
   loop {
     decreases current.plan.tiers.size
 
     var as_good = without_one_tier(objective, current.plan)
-    as_good.retain(shorter => not is_worthwhile(current, shorter))
+    as_good.retain(shorter => not earns_its_extra_tiers(current, shorter))
     current = as_good.max_by(shorter => shorter.rank()) else return current
   }
 }
@@ -95,6 +112,7 @@ fn Search.best_of_tries(
   simplify(objective, best_of(found))
 }
 
+// The first of any that rank the same.
 pub fn best_of(found: [Candidate]) -> Candidate {
   require not found.is_empty()
 

@@ -20,5 +20,5 @@ test "a plan with no more tiers needn't gain 0.01% on the one that the tries sta
 
   // No plan earns more than 180,000.
   var search = Search(tries: 2, seed: 1, start)
-  expect search.add_tiers(objective, start).profit > 179_990.0
+  expect search.redo_tiers(objective, start).profit > 179_990.0
 }
