@@ -23,13 +23,16 @@ pub fn climb(objective: Objective, take start: Candidate) -> Candidate {
   loop {
     // There are only so many floats. Adding 0.0 gives -0.0 the same bits as 0.0.
     decreases (
-      u64.max_value() - (current.standing() + 0.0).ordered_bits(),
-      u64.max_value() - current.profit.ordered_bits(),
+      u64.max_value() - (objective.rank(current).leading + 0.0).ordered_bits(),
+      u64.max_value() - current.outlook.expected.ordered_bits(),
     )
 
     var nearby = neighbors(objective, current.plan).map(sketches => assess(objective, sketches))
-    nearby.retain(candidate => candidate.gains_on(current, 1e-6))
-    current = nearby.max_by(candidate => candidate.rank()) else return current
+    nearby.retain(candidate => {
+      objective.ranking.outranks_by_share(candidate.outlook, current.outlook, 1e-6)
+    })
+
+    current = nearby.max_by(candidate => objective.rank(candidate)) else return current
   }
 }
 

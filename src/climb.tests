@@ -1,3 +1,4 @@
+import ./outlook { Outlook }
 import ./plan { Tier }
 import ./rules { Rules }
 import ./samples { flat_rate, scenario_with, textbook_seller }
@@ -18,7 +19,8 @@ fn climb_from(scenario: Scenario, plan: Plan) -> Candidate {
 
 test "a rate climbs to its peak from either side" {
   top = climb_from(flat_rates_only(textbook_seller()), flat_rate(each(1, 60)))
-  expect top == Candidate { plan: flat_rate(10), profit: 120_000.0 }
+  expect top.plan == flat_rate(10)
+  expect top.outlook == Outlook { expected: 120_000.0, worst: 120_000.0, worst_index: 0 }
 }
 
 test "a rate stops at the highest that's allowed" {
@@ -36,5 +38,5 @@ test "a threshold rises past the sales that would come anyway" {
   scenario = scenario_with([textbook_seller()])
   top = climb_from(scenario, flat_rate(10))
   expect top.plan.tiers is [Tier { threshold, .. }] and threshold > 500_000
-  expect top.profit > 179_000.0
+  expect top.outlook.expected > 179_000.0
 }

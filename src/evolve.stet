@@ -6,16 +6,35 @@
 import random { Rng }
 import ./goal { Aim, are_in }
 import ./objective { Candidate, Objective }
+import ./outlook { Outlook }
 import ./plan { Plan }
+import ./ranking { Ranking }
 import ./rules { Sketch }
 
-// A plan's figures as a candidate. If it misses the aim, they're lower than any, in no worst case.
-data Rating { worst: F64 = F64.min_value(), profit: F64, worst_index: Size? = none }
+// How a plan does in one try, from the lowest kind of rating to the highest.
+type Rating =
+  | ruled_out               // One case showed that it couldn't replace its parent.
+  | misses_aim(goals: Int)  // It meets this many goals too few.
+  | meets_aim(Outlook)
 
-type Score = (F64, F64)
+fn Rating.beats(self, other: Rating, ranking: Ranking) -> Bool {
+  match (self, other) {
+    (:meets_aim(one), :meets_aim(rival)) => ranking.rank(one) > ranking.rank(rival)
+    (:misses_aim(goals), :misses_aim(rival_goals)) => goals < rival_goals
+    (:meets_aim(_), _) | (:misses_aim(_), :ruled_out) => true
+    (:misses_aim(_), :meets_aim(_)) | (:ruled_out, _) => false
+  }
+}
 
-// The better of two plans has the higher score, given the worst profit that's enough.
-fn Rating.score(self, enough: F64) -> Score { (min(@worst, enough), @profit) }
+// The worst profit that an offspring needs if it's to replace its parent, and the parent's worst
+// case, where it's likeliest to fall short of that.
+data Hurdle { worst: F64, case_index: Size }
+
+fn Rating.hurdle(self, ranking: Ranking) -> Hurdle? {
+  :meets_aim(outlook) = self else return none
+  if ranking is :by_expected { return none }
+  Hurdle { worst: ranking.rank(outlook).leading, case_index: outlook.worst_index }
+}
 
 data Member { sketches: List<Sketch>, plan: Plan, rating: Rating }
 
@@ -52,49 +71,58 @@ pub fn evolve(
     population.push(member(objective, sketches, aim, none, edit ratings))
   }
 
-  enough = enough_at(objective, 1.0)
+  ranking = objective.ranking
   generations = generations_per_tier * min(tier_count, max_tiers_with_generations)
-  var leaders = List<Score>()  // The best score of each generation.
+  var leaders = List<Rating>()  // The best of each generation.
   for generation in 0..generations {
     invariant population.size == population_size and have_tiers(population, tier_count)
 
-    scores = population.map(each_member => each_member.rating.score(enough)).sorted_by(best_first)
-    leaders.push(scores[0])
-    if is_settled(leaders, scores[population_size / 2], objective.cases.size) { break }
+    var ranked = population.map(each_member => each_member.rating)
+    ranked.sort_with((one, other) => one.beats(other, ranking))
+    leaders.push(ranked[0])
+    if is_settled(leaders, ranked[population_size / 2], ranking, objective.cases.size) { break }
 
-    for_now = enough_at(objective, F64(generation) / F64(generations))
-    population.sort_by(each_member => best_first(each_member.rating.score(for_now)))
+    for_now = with_slack(ranking, F64(generation) / F64(generations))
+    population.sort_with((one, other) => one.rating.beats(other.rating, for_now))
     for i in 0..population_size {
-      parent = Rating { ..population[i].rating, worst: min(population[i].rating.worst, for_now) }
+      parent = population[i].rating
       sketches = offspring(objective, population, i, edit rng)
-      child = member(objective, sketches, aim, parent, edit ratings)
-      if child.rating.score(for_now) >= parent.score(for_now) { population[i] = child }
+      child = member(objective, sketches, aim, parent.hurdle(for_now), edit ratings)
+      if not parent.beats(child.rating, for_now) { population[i] = child }
     }
   }
 
-  objective.judge(best_rated(population, ratings, enough))
+  objective.judge(best_rated(population, ratings, ranking))
 }
 
-// The worst profit that's enough, at some point from the start of a try (0) to its end (1).
+// The ranking to go by, at some point from the start of a try (0) to its end (1).
 //
 // The plans that are tied lie on a ridge that's too thin to travel along. So a try starts with 20%
 // of slack, which shrinks by the same share each generation, and is gone two thirds of the way in.
-fn enough_at(objective: Objective, progress: F64) -> F64 {
-  least = objective.tied_from else return F64.infinity()
-  if progress < 2.0 / 3.0 { least - 0.2 * least.abs() * 1e-7.pow(progress) } else { least }
+fn with_slack(ranking: Ranking, progress: F64) -> Ranking {
+  if ranking is :among_tied(least) and progress < 2.0 / 3.0 {
+    return :among_tied(least - 0.2 * least.abs() * 1e-7.pow(progress))
+  }
+
+  ranking
 }
 
-fn best_first(score: Score) -> Score { (-score.0, -score.1) }
-
 // The best member's plan, unless slack let it displace a better one.
-fn best_rated(population: [Member], ratings: Map<Plan, Rating>, enough: F64) -> Plan {
+fn best_rated(population: [Member], ratings: Map<Plan, Rating>, ranking: Ranking) -> Plan {
   require not population.is_empty()
 
-  leader =
-    population.max_by(each_member => each_member.rating.score(enough)) else panic("it has members")
-  rated = ratings.entry_list()
-  best = rated.max_by(entry => entry.value.score(enough)) else return leader.plan
-  if best.value.score(enough) > leader.rating.score(enough) { best.key } else { leader.plan }
+  var best_plan = population[0].plan, best = population[0].rating
+  for each_member in population {
+    if each_member.rating.beats(best, ranking) {
+      (best_plan, best) = (each_member.plan, each_member.rating)
+    }
+  }
+
+  for plan, rating in ratings {
+    if rating.beats(best, ranking) { (best_plan, best) = (plan, rating) }
+  }
+
+  best_plan
 }
 
 spec fn have_tiers(population: [Member], count: Int) -> Bool {
@@ -106,7 +134,7 @@ fn member(
   objective: Objective,
   sketches: [Sketch],
   aim: Aim,
-  parent: Rating?,
+  hurdle: Hurdle?,
   edit ratings: Map<Plan, Rating>,
 ) -> Member {
   proved require are_in(aim.goals, objective)
@@ -114,25 +142,26 @@ fn member(
   claim result.sketches.size == sketches.size
 
   plan = objective.fit(sketches)
-  rating = ratings.get_or_insert_by(plan, () => rate(objective, plan, aim, parent))
+
+  // A plan that one parent ruled out stays so, though it might have replaced a weaker one. That may
+  // cost a stepping stone, but the plan itself could never be the try's answer: slack only shrinks,
+  // so it still ranks below that parent at the end, and `best_rated` looks at every rating.
+  rating = ratings.get_or_insert_by(plan, () => rate(objective, plan, aim, hurdle))
   Member { sketches: sketches.sorted_by(sketch => sketch.threshold), plan, rating }
 }
 
-fn rate(objective: Objective, plan: Plan, aim: Aim, parent: Rating?) -> Rating {
+fn rate(objective: Objective, plan: Plan, aim: Aim, hurdle: Hurdle?) -> Rating {
   proved require are_in(aim.goals, objective)
 
   // Most offspring lose to their parent, and by the worst profit, its worst case usually shows it.
-  if parent is some(Rating { worst, worst_index: some(index), .. })
-      and objective.falls_short(plan, index, worst) {
-    return Rating { profit: F64.min_value() }
+  if hurdle is some(Hurdle { worst, case_index })
+      and objective.falls_short(plan, case_index, worst) {
+    return :ruled_out
   }
 
   teams = objective.forecasts(plan)
-  misses = aim.needed - aim.goals.count(goal => goal.is_met(teams))
-  if misses > 0 { return Rating { profit: -F64(misses) } }
-
-  candidate = objective.weigh(teams, plan)
-  Rating { worst: candidate.worst, profit: candidate.profit, worst_index: candidate.worst_index }
+  missed = aim.needed - aim.goals.count(goal => goal.is_met(teams))
+  if missed > 0 { :misses_aim(missed) } else { :meets_aim(objective.weigh(teams)) }
 }
 
 // Whether the better half of the population, down to `middle`, is within 0.001% of the best.
@@ -140,21 +169,31 @@ fn rate(objective: Objective, plan: Plan, aim: Aim, parent: Rating?) -> Rating {
 // Each case has cliffs of its own, so many cases make many peaks of nearly the same height, and the
 // members may never agree on one. So within 0.3% will do, once the best has stopped rising. The
 // more cases there are to judge, the fewer generations it's given to rise again.
-fn is_settled(leaders: [Score], middle: Score, case_count: Size) -> Bool {
+fn is_settled(leaders: [Rating], middle: Rating, ranking: Ranking, case_count: Size) -> Bool {
   require not leaders.is_empty()
 
   best = leaders[leaders.size - 1]
-  if is_close(best, middle, 1e-5) { return true }
+  if best.is_close(middle, ranking, 1e-5) { return true }
   if case_count <= few_cases { return false }
 
   patience = max(max_generations / case_count, least_patience)
   earlier = leaders.get(leaders.size - 1 - patience) else return false
-  is_close(best, earlier, 1e-5) and is_close(best, middle, 3e-3)
+  best.is_close(earlier, ranking, 1e-5) and best.is_close(middle, ranking, 3e-3)
 }
 
-fn is_close(best: Score, other: Score, share: F64) -> Bool {
-  (best.0 - other.0).abs() <= share * best.0.abs()
-    and (best.1 - other.1).abs() <= share * best.1.abs()
+fn Rating.is_close(self, other: Rating, ranking: Ranking, share: F64) -> Bool {
+  match (self, other) {
+    (:meets_aim(one), :meets_aim(rival)) => {
+      (high, low) = (ranking.rank(one), ranking.rank(rival))
+      is_within(high.leading, low.leading, share) and is_within(high.expected, low.expected, share)
+    }
+    (:misses_aim(goals), :misses_aim(rival_goals)) => is_within(F64(goals), F64(rival_goals), share)
+    else => false
+  }
+}
+
+fn is_within(figure: F64, other: F64, share: F64) -> Bool {
+  (figure - other).abs() <= share * figure.abs()
 }
 
 // Types may sell very different amounts, so a threshold is drawn from the range of one of them.

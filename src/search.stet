@@ -8,7 +8,7 @@ import ./rules { Sketch, sketch_of }
 import ./scenario { Scenario }
 import ./summary { Comparison, summarize }
 import ./tie { break_tie }
-import ./tries { Search, Tries, best_of }
+import ./tries { Search, Tries }
 
 pub data Tuning {
   seed: Int = 1,             // the same seed always finds the same plan
@@ -67,7 +67,7 @@ spec fn exceeds(figure: F64, other: F64) -> Bool { figure - other > 0.995 }
 fn propose(objective: Objective, start: Plan, tuning: Tuning) -> List<Sketch> {
   var search = Search(tuning.tries, tuning.seed, objective.judge(start))
   fresh = search.add_tiers(objective, assess(objective, []), tiers_tried: 0)
-  best = best_of([fresh, search.improve(objective, start)])
-  if objective.measure is not :worst_profit { return sketch_of(best.plan) }
+  best = objective.best_of([fresh, search.improve(objective, start)])
+  if objective.ranking is :by_expected { return sketch_of(best.plan) }
   sketch_of(break_tie(edit search, objective, start, best.plan))
 }

@@ -1,6 +1,5 @@
 import random { Rng }
 import ./forecast { forecast }
-import ./objective { Candidate }
 import ./plan { Hundredths, Percent, Tier }
 import ./rules { Rules }
 import ./samples { SellerSample, flat_rate, scenario_with, seller_from, textbook_seller }
@@ -10,10 +9,13 @@ import ./what_if { Changes }
 
 const quick = Tuning { tries: 2 }
 
-fn search(scenario: Scenario, tuning: Tuning = quick) -> Candidate {
+// A plan, and its profit as described.
+data Found { plan: Plan, profit: F64 }
+
+fn search(scenario: Scenario, tuning: Tuning = quick) -> Found {
   if scenario.rules.breach(scenario.plan) is some(breach) { panic("the plan {breach.message}") }
   plan = best_plan(scenario, tuning)
-  Candidate { plan, profit: forecast(scenario, plan).profit }
+  Found { plan, profit: forecast(scenario, plan).profit }
 }
 
 fn with_rules(take scenario: Scenario, rules: Rules) -> Scenario { Scenario { ..scenario, rules } }
@@ -29,7 +31,7 @@ test "a type that costs more than it brings in is let go" {
   costly = Seller { ..textbook_seller(), outside_offer: 400_000 }
   scenario = Scenario { ..scenario_with([costly]), plan: flat_rate(50) }
   expect forecast(scenario, scenario.plan).profit == -280_000.0
-  expect search(scenario) == Candidate { plan: Plan { base_pay: 30_000 }, profit: 0.0 }
+  expect search(scenario) == Found { plan: Plan { base_pay: 30_000 }, profit: 0.0 }
 }
 
 test "a plan that can't be beaten is kept as it was written" {
@@ -263,8 +265,10 @@ test "on a small grid, the search finds the best plan of all by either measure" 
   expect measured(scenario, found, worst_case).is_near(best, 1e-4 * best.abs())
 }
 
-fn in_worst_case(scenario: Scenario, plan: Plan) -> Candidate {
-  Candidate { plan, profit: measured(scenario, plan, false), worst: measured(scenario, plan, true) }
+data Measured { plan: Plan, profit: F64, worst: F64 }
+
+fn in_worst_case(scenario: Scenario, plan: Plan) -> Measured {
+  Measured { plan, profit: measured(scenario, plan, false), worst: measured(scenario, plan, true) }
 }
 
 test "on a small grid, --worst-case expects the most of any plan that ties for the highest worst" {

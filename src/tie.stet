@@ -1,7 +1,7 @@
 // With --worst-case, chooses among the plans whose worst profits are as good as equal.
 import ./objective { Candidate, Objective }
 import ./plan { Plan }
-import ./tries { Search, best_of }
+import ./tries { Search }
 
 // The lowest worst profit that's tied with the highest: 0.01% less, in whole cents.
 fn lowest_tied(highest: F64) -> F64 {
@@ -14,12 +14,13 @@ fn lowest_tied(highest: F64) -> F64 {
 pub fn break_tie(edit search: Search, objective: Objective, own: Plan, take so_far: Plan) -> Plan {
   var plan = so_far
   loop {
-    decreases u64.max_value() - (search.safest.worst + 0.0).ordered_bits()
+    decreases u64.max_value() - (search.safest.outlook.worst + 0.0).ordered_bits()
 
-    highest = search.safest.worst
+    highest = search.safest.outlook.worst
     best = best_tied(edit search, objective, own, plan)
     plan = best.plan
-    if not (search.safest.worst > highest and best.worst < lowest_tied(search.safest.worst)) {
+    if not (search.safest.outlook.worst > highest
+        and best.outlook.worst < lowest_tied(search.safest.outlook.worst)) {
       return plan
     }
   }
@@ -27,11 +28,11 @@ pub fn break_tie(edit search: Search, objective: Objective, own: Plan, take so_f
 
 // Looks for the highest expected profit, with a worst that's tied and no lower than `own` has.
 fn best_tied(edit search: Search, objective: Objective, own: Plan, so_far: Plan) -> Candidate {
-  least = max(lowest_tied(search.safest.worst), objective.judge(own).worst)
-  tied = Objective { ..objective, tied_from: least }
+  least = max(lowest_tied(search.safest.outlook.worst), objective.judge(own).outlook.worst)
+  tied = Objective { ..objective, ranking: :among_tied(least) }
   starts: List<Plan> = [so_far, search.safest.plan, own]
-  start = best_of(starts.map(plan => search.improve(tied, plan)))
+  start = tied.best_of(starts.map(plan => search.improve(tied, plan)))
   redone = search.redo_tiers(tied, start)
   found = search.add_tiers(tied, redone, tiers_tried: start.plan.tiers.size)
-  best_of([found, tied.judge(own)])
+  tied.best_of([found, tied.judge(own)])
 }

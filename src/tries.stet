@@ -22,7 +22,7 @@ pub fn Search.new(tries: Tries, seed: Int, take start: Candidate) -> Search {
 }
 
 fn Search.remember(edit self, found: Candidate) {
-  if found.worst > @safest.worst { @safest = found }
+  if found.outlook.worst > @safest.outlook.worst { @safest = found }
 }
 
 pub fn Search.improve(edit self, objective: Objective, plan: Plan) -> Candidate {
@@ -36,7 +36,7 @@ pub fn Search.improve(edit self, objective: Objective, plan: Plan) -> Candidate 
 pub fn Search.redo_tiers(edit self, objective: Objective, take start: Candidate) -> Candidate {
   if start.plan.tiers.is_empty() { return start }
   found = @best_of_tries(objective, start.plan.tiers.size, start.plan)
-  best_of([start, found])
+  objective.best_of([start, found])
 }
 
 // Goes on from `tiers_tried`, and allows one more tier at a time, until two in a row aren't worth
@@ -50,7 +50,7 @@ pub fn Search.add_tiers(
   var best = start, failures_in_a_row = 0
   for tier_count in tiers_tried + 1..=objective.scenario.rules.max_tiers {
     found = @best_of_tries(objective, tier_count, best.plan)
-    if earns_its_extra_tiers(found, best) {
+    if earns_its_extra_tiers(objective, found, best) {
       (best, failures_in_a_row) = (found, 0)
     } else {
       failures_in_a_row += 1
@@ -64,8 +64,8 @@ pub fn Search.add_tiers(
 
 // Under uncertain sales another tier nearly always gains something, but a plan that's harder to
 // explain should earn at least 0.01% more.
-fn earns_its_extra_tiers(longer: Candidate, shorter: Candidate) -> Bool {
-  longer.gains_on(shorter, 1e-4)
+fn earns_its_extra_tiers(objective: Objective, longer: Candidate, shorter: Candidate) -> Bool {
+  objective.ranking.outranks_by_share(longer.outlook, shorter.outlook, 1e-4)
 }
 
 // Drops tiers that don't earn their place, such as one that nobody reaches.
@@ -75,8 +75,8 @@ fn simplify(objective: Objective, take start: Candidate) -> Candidate {
     decreases current.plan.tiers.size
 
     var as_good = without_one_tier(objective, current.plan)
-    as_good.retain(shorter => not earns_its_extra_tiers(current, shorter))
-    current = as_good.max_by(shorter => shorter.rank()) else return current
+    as_good.retain(shorter => not earns_its_extra_tiers(objective, current, shorter))
+    current = as_good.max_by(shorter => objective.rank(shorter)) else return current
   }
 }
 
@@ -98,7 +98,7 @@ fn Search.best_of_tries(
     climb(objective, evolve(objective, tier_count, known, Aim {}, edit stream))
   })
 
-  targets = aims(objective, best_of(found).plan, tries.ceil_div(2))
+  targets = aims(objective, objective.best_of(found).plan, tries.ceil_div(2))
   if not targets.is_empty() {
     found.append(parallel.filled_by(max(tries.ceil_div(2), targets.size), index => {
       var stream = random.stream(seed, tries + index)
@@ -109,12 +109,5 @@ fn Search.best_of_tries(
 
   for candidate in found { @remember(candidate) }
 
-  simplify(objective, best_of(found))
-}
-
-// The first of any that rank the same.
-pub fn best_of(found: [Candidate]) -> Candidate {
-  require not found.is_empty()
-
-  found.max_by(candidate => candidate.rank()) else panic("there's at least one try")
+  simplify(objective, objective.best_of(found))
 }

@@ -16,9 +16,9 @@ test "a plan with no more tiers needn't gain 0.01% on the one that the tries sta
   scenario = Scenario { ..scenario_with([textbook_seller()]), rules: Rules { max_tiers: 1 } }
   objective = Objective(scenario, :profit)
   start = assess(objective, [Sketch { threshold: 599_850.0, rate: 10.0 }])
-  expect start.profit.is_near(179_985.0, 0.01)
+  expect start.outlook.expected.is_near(179_985.0, 0.01)
 
   // No plan earns more than 180,000.
   var search = Search(tries: 2, seed: 1, start)
-  expect search.redo_tiers(objective, start).profit > 179_990.0
+  expect search.redo_tiers(objective, start).outlook.expected > 179_990.0
 }
