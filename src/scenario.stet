@@ -29,7 +29,7 @@ fn total_chance(cases: [Case]) -> Hundredths {
   cases.sum(case => case.chance)
 }
 
-pub fn Scenario.described_chance(self) -> Percent { 100 - total_chance(@what_ifs) }
+fn Scenario.described_chance(self) -> Percent { 100 - total_chance(@what_ifs) }
 
 // The team as described, with the chance that's left over, and then each what-if.
 pub fn Scenario.cases(self) -> List<Case> {

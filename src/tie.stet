@@ -14,21 +14,19 @@ fn lowest_tied(highest: F64) -> F64 {
 pub fn break_tie(edit search: Search, objective: Objective, own: Plan, take so_far: Plan) -> Plan {
   var plan = so_far
   loop {
-    decreases u64.max_value() - (search.safest.outlook.worst + 0.0).ordered_bits()
+    decreases u64.max_value() - (search.highest_worst() + 0.0).ordered_bits()
 
-    highest = search.safest.outlook.worst
+    before = search.highest_worst()
     best = best_tied(edit search, objective, own, plan)
     plan = best.plan
-    if not (search.safest.outlook.worst > highest
-        and best.outlook.worst < lowest_tied(search.safest.outlook.worst)) {
-      return plan
-    }
+    after = search.highest_worst()
+    if not (after > before and best.outlook.worst < lowest_tied(after)) { return plan }
   }
 }
 
 // Looks for the highest expected profit, with a worst that's tied and no lower than `own` has.
 fn best_tied(edit search: Search, objective: Objective, own: Plan, so_far: Plan) -> Candidate {
-  least = max(lowest_tied(search.safest.outlook.worst), objective.judge(own).outlook.worst)
+  least = max(lowest_tied(search.highest_worst()), objective.judge(own).outlook.worst)
   tied = Objective { ..objective, ranking: :among_tied(least) }
   starts: List<Plan> = [so_far, search.safest.plan, own]
   start = tied.best_of(starts.map(plan => search.improve(tied, plan)))

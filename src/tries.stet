@@ -21,8 +21,10 @@ pub fn Search.new(tries: Tries, seed: Int, take start: Candidate) -> Search {
   Search { tries, rng: random.new(seed), safest: start }
 }
 
+pub fn Search.highest_worst(self) -> F64 { @safest.outlook.worst }
+
 fn Search.remember(edit self, found: Candidate) {
-  if found.outlook.worst > @safest.outlook.worst { @safest = found }
+  if found.outlook.worst > @highest_worst() { @safest = found }
 }
 
 pub fn Search.improve(edit self, objective: Objective, plan: Plan) -> Candidate {
