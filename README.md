@@ -1,14 +1,14 @@
 # commission
 
-Tests a commission plan before you announce it. You describe made-up types of salesperson, and it works out how hard each would work under uncertain sales. It reports profit, the spread of pay and who would coast or quit, and it can search for more profitable tiers.
+This command tests a commission plan before you announce it. You describe made-up types of salesperson, and it works out how hard each would work under uncertain sales. It reports profit, the spread of pay and who would coast or quit, and it can search for more profitable tiers.
+
+## Running it
+Build the command, and search for a better plan for the example team:
 
     stet release -o out/commission
-
-    out/commission evaluate examples/team.json
     out/commission search examples/team.json
-    out/commission search examples/team.json --json --seed 2 --tries 16
 
-`evaluate` reports on the scenario's plan. `search` reports on that plan and on the best one that it finds, if that earns at least 1.00 more:
+It reports on the scenario's own plan, and then on the best one that it finds, if that earns at least 1.00 more. Here the output ends like this:
 
     Best plan found, with base pay of 40,000
 
@@ -31,13 +31,13 @@ Tests a commission plan before you announce it. You describe made-up types of sa
     Would coast: Veteran
     Would quit: nobody
 
+    Profit rises by 1,861,374.
+
 A row's sales and pay are the means for one person, and p10 and p90 are percentiles of pay. "Over offer" is how much better the job is than the type's outside offer. The most profitable plan often leaves a type almost nothing there, and may only just repay its effort, which the report doesn't show. For a safety margin, add [what-ifs](#what-ifs).
 
-If a plan's last tier pays more than the margin, the company loses money on every sale in it. The search may still offer such a plan, unless `max_rate_percent` rules it out. The tables then have this line after "Would quit:", with the plan's own threshold, before any relief:
+If a plan's last tier pays more than the margin, the company loses money on every sale in it, and the tables warn you after "Would quit:", naming the threshold before any relief. The search may still offer such a plan, unless `max_rate_percent` rules it out.
 
-    Warning: sales above 1,905,000 pay 53.30%, more than the margin of 30.00%.
-
-`-` in place of a file reads standard input. The exit code is 1 for a mistake in the scenario, 2 for a wrong option or an unreadable file, and 3 if output was lost, as to a full disk or a closed pipe.
+Use `evaluate` in place of `search` to report on just your own plan. Either command prints JSON with `--json`, and reads standard input if the file is `-`. The exit code is 1 for a mistake in the scenario, 2 for a wrong option or an unreadable file, and 3 if output was lost.
 
 ## The scenario
 [examples/team.json](examples/team.json) is a whole one. Amounts are whole numbers from 0 to 10¹², all for the same period. Percentages run from 0 to 100, with up to two decimal places. A field with no default is required.
@@ -68,23 +68,14 @@ Write amounts out in full, and not in thousands or millions. Whether a type stay
 | `risk_tolerance` | Roughly the largest X for which they'd take a coin flip to win X or lose half of X. The smaller it is, the more they dislike risk | doesn't mind risk |
 | `outside_offer` | What leaving is worth, as sure money after the cost of effort there | |
 
+An effort is worth the sure pay that the person would like as much as their uncertain pay, less its cost. For a risk tolerance T, that sure pay is `-T ln E[exp(-pay / T)]`. Each type picks the effort that's worth most, and leaves if even that is worth less than its offer. Profit is the margin on the mean sales of those who stay, less their mean pay.
+
 ## What-ifs
-The plan above sits on a cliff: if sales are 5% lower, the Rookies quit and it earns 1,951,520. [examples/what_ifs.json](examples/what_ifs.json) gives the same team three what-ifs:
+The plan above sits on a cliff: if sales are 5% lower, the Rookies quit and it earns 1,951,520. [examples/what_ifs.json](examples/what_ifs.json) gives the same team three what-ifs, such as this one:
 
-    "what_ifs": [
-      {"name": "Slow year", "chance_percent": 25, "change_percent": {"sales": -5}},
-      {"name": "Harder work", "chance_percent": 15, "change_percent": {"cost": 10}},
-      {"name": "Poaching", "chance_percent": 10, "types": ["Star"], "change_percent": {"offer": 30}}
-    ]
+    {"name": "Slow year", "chance_percent": 25, "change_percent": {"sales": -5}}
 
-Each plan's report then ends with its cases, and `out/commission search examples/what_ifs.json` looks for the one plan with the highest expected profit:
-
-    Sales above    Rate
-        215,000  16.70%
-        300,000   5.00%
-        595,000  13.80%
-
-    ...
+`out/commission search examples/what_ifs.json` looks for the one plan with the highest expected profit. Each plan's report then ends with its cases, and the best plan's are these:
 
     What if       Chance     Profit  Would coast  Would quit
     As described  50.00%  3,235,432  Veteran      nobody
@@ -95,11 +86,9 @@ Each plan's report then ends with its cases, and `out/commission search examples
     Expected profit: 3,176,588
     Worst profit: 3,046,935 (Slow year)
 
-    Expected profit rises by 1,763,427.
+The expected profit is weighted by chance. The worst counts every case, even at chance 0, and names the first of any that tie to the cent. In JSON each report gains `what_ifs`, `expected_profit` and `worst_profit`.
 
-The expected profit is weighted by chance. The worst counts every case, even at chance 0, and names the first of any that tie to the cent. In JSON each plan's report gains `what_ifs`, `expected_profit` and `worst_profit`.
-
-`search --worst-case` looks for the highest worst profit. Plans count as tied if their worst falls short of the highest that it finds by at most 0.01% of that one's size. Among those, yours included, it looks for the highest expected profit, but it never returns a lower worst profit than yours. Here it finds a worst profit of 3,049,572, with 3,175,014 expected. Either search may give you a plan that earns less as described than your own.
+`search --worst-case` looks for the highest worst profit, and never returns a lower one than yours. Plans count as tied if their worst falls short of the highest that it finds by at most 0.01% of that one's size, and among those, yours included, it looks for the highest expected profit. Either search may give you a plan that earns less as described than your own.
 
 | A what-if's field | Meaning | Default |
 |-|-|-|
@@ -111,65 +100,48 @@ The expected profit is weighted by chance. The worst counts every case, even at 
 
 Changes are relative, so +50 takes an uncertainty of 10% to 15%. Results round to whole amounts, or for uncertainty to a hundredth of a percent, halves up, and have to stay in their fields' ranges. A type that doesn't mind risk still doesn't. Each what-if starts from the team as described, and people know which case they're in when they choose effort or leave.
 
-## Quota relief
-Under the second example's best plan, sales 10% lower lose the Rookies. With thresholds 15% lower, they stay. [examples/quota_relief.json](examples/quota_relief.json) has that plan, and both cases:
+### Quota relief
+Relief lowers each threshold by its percentage, to the nearest multiple of `threshold_step`, halves up. Rates and base pay stay. It's for the whole team, whatever `types` says, and people know of it when they choose. Both searches judge a plan with each case's relief applied.
 
-    "what_ifs": [
-      {"name": "No relief", "chance_percent": 5, "change_percent": {"sales": -10}},
-      {"name": "Bad year", "chance_percent": 20, "change_percent": {"sales": -10}, "quota_relief_percent": 15}
-    ]
+In [examples/quota_relief.json](examples/quota_relief.json), sales 10% lower lose the Rookies, unless thresholds are 15% lower too. `out/commission evaluate examples/quota_relief.json` ends with the tiers to announce, which JSON gives as the what-if's `plan`:
 
-`out/commission evaluate examples/quota_relief.json` ends with the tiers to announce, for each what-if that has relief:
-
-    What if       Chance     Profit  Would coast  Would quit
-    As described  75.00%  3,235,432  Veteran      nobody
-    No relief      5.00%  1,723,823  Veteran      Rookie
-    Bad year      20.00%  2,715,205  Veteran      nobody
-
-    Expected profit: 3,055,806
-    Worst profit: 1,723,823 (No relief)
     Tiers in Bad year: 16.70% above 185,000; 5.00% above 255,000; 13.80% above 505,000
 
-Each threshold is lowered by the percentage, and rounded to the nearest multiple of `threshold_step`, halves up. Rates and base pay stay. Relief is for the whole team, whatever `types` says, and people know of it when they choose effort or leave. In JSON such a what-if gains `plan`. Both searches still look for one plan, and judge it with each case's relief applied.
+If several thresholds land on the same amount, just the highest of those tiers is kept, so 100% relief leaves the top tier's rate on all sales. A cap is lowered like any other threshold, so relief can pay less for the same sales.
 
-If several thresholds land on the same amount, just the highest of those tiers is listed, since no sales fall in the others. So 100% relief leaves the top tier's rate on all sales. A cap is lowered like any other threshold, so relief can pay less for the same sales.
+## How far to trust the search
+The search adds one tier at a time, and makes several random tries for each number of tiers. **It can miss the best plan.**
 
-## How it works
-An effort's worth is the sure pay that the person would like as much as their uncertain pay, `-T ln E[exp(-pay / T)]` for a risk tolerance T, less the effort's cost. Each type picks the effort that's worth most, and leaves if even that is worth less than its offer. Profit is the margin on the mean sales of those who stay, less their mean pay.
+- On ordinary teams it nearly always comes within 0.1% of the best profit known, though one run fell 6% short.
+- When a type is only just worth its pay, or the steps are coarse, about one run in 40 falls over 1% short. Half of those fall over 10% short, and it may find no profit at all. A type that's only just worth its pay in a what-if can be missed too.
+- With `--worst-case` and a deep slump, about one run in three expects over 2% less than another tied plan, and one in 15 over 10% less.
 
-The search adds one tier at a time, using differential evolution and then small moves. If its best plan so far loses a type that could be profitable, or gets little effort from it, it makes half as many tries again among just the plans that keep that type working. With what-ifs those tries are shared among the cases in which that happens. It also tries keeping the types that could add most, and then the whole team, working in every case where that could pay. `--worst-case` searches twice: for the highest worst profit, and then among the plans that tie with it.
-
-**It can miss the best plan.** Of 48 runs on 16 random teams, all but one came within 0.1% of the best profit that any run found, and that one fell 5.9% short. It's less reliable when a type is only just worth its pay, or the steps are coarse. Of 618 runs on such teams, 14 fell more than 1% short, 7 of those more than 10%, and one found no profit at all. Of 600 runs on teams with a type that's only just worth its pay in a what-if, all found some of the gain, but 36 fell more than 3% short of it, and 17 of those more than 10%. (That was with a try for each case. On 60 such teams with 6 to 12 what-ifs, sharing the tries did about as well.) With `--worst-case` the tied plans can be few and scattered. On 60 teams with one deep slump, 19 runs expected over 2% less than a tied plan that another run found, and 4 of those over 10% less. Try other seeds, or more tries, before you settle.
+So before you settle on a plan, try other seeds and more tries, as in `--seed 2 --tries 16`. The defaults are 1 and 8, and the same options always find the same plan.
 
 On four cores the example takes about 3 seconds, or 30 with six tiers allowed, or three minutes with no practical limit on tiers. Each what-if that counts adds about as much again, though the first few can add more. The second example takes about 17 seconds. The first takes about 35 with ten what-ifs that cut sales, 75 with twenty, and two minutes with forty. `--worst-case` takes about as long with a few what-ifs, and half as long with many. Relief adds next to nothing to the time that each plan takes to judge.
 
 ## What's proved, and what's only tested
-The proofs cover the rules of pay, and how a report's figures fit together. They don't show that a figure is right: finding a type's best effort, averaging over luck, reading the scenario and the options, and laying out the tables and the JSON are only tested.
+The proofs cover the rules of pay, and how a report's figures fit together. They don't show that a figure is right, since finding a type's best effort and averaging over luck are only tested.
 
-Proved:
-- **Selling more never lowers pay.** Pay is exactly the base plus each tier's rate on the sales inside it. Commission is never negative, or more than the sales.
-- **When sales are certain, effort and profit are worked out from that pay,** to within half a cent at any whole amount up to 10¹². There too, selling more never pays less. For uncertain sales, both are only tested.
+These are proved:
+- **Selling more never lowers pay.** Pay is exactly the base plus each tier's rate on the sales inside it. When sales are certain, effort and profit are worked out from that pay, to within half a cent at any whole amount up to 10¹².
 - **Every plan that's reported follows the scenario's rules.** Its thresholds are strictly increasing whole amounts, and it has no more tiers than allowed. The search keeps the base pay.
-- **A type leaves exactly when the effort that was found for it is worth less than its offer,** to the cent. Otherwise it coasts exactly when that effort, to a hundredth of a percent, is below the coasting line. Effort is always between none and full.
-- **A type that leaves brings in nothing,** in every case. It has no sales or pay, and the team's sales, pay, profit and spread of pay count just those who stay.
-- **A what-if changes just the types that it names, once each, by its percentages, rounded halves up.** That it starts from the team as described is only tested.
-- **Relief never raises a threshold.** It lowers each by its percentage, to the nearest step, halves up, and keeps the rates and the base pay. It leaves out a tier only if the next lands on the same threshold. That leaving it out changes nobody's pay is only tested.
-- **A what-if's figures are exactly those of the same plan with its changed types and lowered thresholds written in.** It changes nothing in the figures as described, or in another what-if's.
-- **The worst profit is the least of any case's.** The expected profit lies between that and the best case's, which is checked on every call. That it's the mean weighted by chance, and the name beside the worst profit, are only tested.
-- **The search returns your own plan unless it gains at least 1.00,** which is checked at the end of every search. The gain is in profit, or in expected profit if a what-if has a chance. With `--worst-case` and what-ifs, it's in the worst profit, or else in the expected profit with the worst no lower. It isn't proved to find a better plan when there is one.
-- **`--worst-case` never returns a lower worst profit than your own plan's,** by that same check. Which plans are tied, and the choice among them, are only tested.
-- **The search always ends with a plan, and its tables can always be made,** unless it runs out of memory or stack. The proof doesn't say how long that takes.
+- **A type leaves exactly when the effort that was found for it is worth less than its offer,** to the cent. It then adds nothing to sales, pay, profit or the spread of pay. Otherwise it coasts exactly when that effort, to a hundredth of a percent, is below the coasting line.
+- **A what-if changes just the types that it names, by its percentages, and relief lowers thresholds as described above,** and never raises one.
+- **A what-if's figures are exactly those of the same plan with its changed types and lowered thresholds written in.** It changes no other case's figures.
+- **The worst profit is the least of any case's.**
+- **The search always ends with a plan, and its tables can always be made,** unless it runs out of memory or stack.
 - **The report that's printed is made from these figures,** for the scenario that was read, and exit code 0 means that it was written.
 
-Checked at run time, as a scenario is read: its thresholds are strictly increasing whole amounts, every number is in its range, and its plan follows its rules.
+These are checked on every call:
+- The search returns your own plan unless it gains at least 1.00. The gain is in profit, or in expected profit if a what-if has a chance. With `--worst-case` and what-ifs, the worst profit is no lower than yours, and the gain is in that or else in the expected profit.
+- The expected profit lies between the worst and the best case's.
+- Every number in a scenario is in its range, and its plan follows its rules.
 
-Only tested:
-- That a valid scenario is accepted and read as it was written, and which what-ifs are refused.
-- The formulas for an effort's sales, cost and worth, and its rounding to a hundredth of a percent. The proofs above use them as definitions.
-- The integrals and the percentiles, against sums over thin slices, a simulation and a separate model in Python. Percentiles are also tried on teams that are built around a known answer, with types up to 10,000 deviations from it. The proofs above take their answers as given.
-- That the effort that's found is the best one. With certain sales, its worth is within a fifth of a cent of what calculus gives, even at caps and narrow bonuses. With uncertain sales, it's set against 513 even levels, and against random ones near each threshold. Offers and coasting lines are tried where the best effort only just meets them.
-- What the tables and the JSON show, including the dashes for a type that leaves, the warning and a search's last line. Also the options, and the other exit codes.
-- How good the search is. It's set against every plan on small grids, against best profits that are known by reasoning, even where hardly any plan beats paying no commission, and against the best plans known for mixed teams on fine grids. On all three examples it has to come within 0.5% of the best known, by each measure. For `--worst-case` that covers just the worst profit. Its expected profit is set against every tied plan on small grids, and against a known plan on a fine one.
-- How long the search takes. [slow/twenty_what_ifs.py](slow/twenty_what_ifs.py) times the first example with twenty what-ifs, and has to be run by hand.
-- That the search applies each case's relief to the plans that it tries. The proof above covers just its last comparison, with your own plan.
-- That what-ifs with no chance don't change the plan that plain `search` finds, and which tiers are worth keeping.
+These are only tested:
+- The formulas for an effort's sales, cost and worth are tested, and the proofs use them as definitions. The effort that's found is set against calculus and against fine grids of efforts.
+- The averages over luck and the percentiles are set against sums over thin slices, a simulation and a separate model in Python.
+- The search is set against every plan on small grids, and against the best plans known on fine ones. On the three examples it has to come within 0.5% of those. Tests also cover which tiers it keeps, how it breaks ties, that it applies relief, and that what-ifs with no chance don't change the plan that plain `search` finds.
+- Tests show that each what-if starts from the team as described, that a tier that relief leaves out changes nobody's pay, and that the expected profit is the weighted mean.
+- Reading the scenario and the options, the layout of the tables and the JSON, the warning, a search's last line and the other exit codes are tested on examples.
+- The search's speed is tested with one tier. [slow/twenty_what_ifs.py](slow/twenty_what_ifs.py) times the whole example with twenty what-ifs, and has to be run by hand.
