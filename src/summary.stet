@@ -1,6 +1,7 @@
 // All that's reported about one plan, with amounts rounded to cents.
 import ./forecast {
-  Response, Verdict, forecast, in_percent, leaves, sales_at_best_effort, those_who_stay,
+  Response, Verdict, forecast, forecast_team, in_percent, leaves, sales_at_best_effort,
+  those_who_stay,
 }
 import ./outcomes { Curve }
 import ./outlook { Outlook, Prospect, outlook }
@@ -150,7 +151,7 @@ fn summarize_team(scenario: Scenario, plan: Plan) -> TeamSummary {
   claim terminates
   claim never panics except ["deep recursion"]
 
-  spec expected = forecast(scenario, plan)
+  spec expected = forecast_team(scenario, scenario.sellers, plan)
   spec curve = Curve.of(plan)
   claim result.types.size == scenario.sellers.size
   claim identical(result.sales, expected.sales.round_to(2))
